@@ -1,0 +1,24 @@
+# Notes
+
+## Open questions
+
+- **Should the board also tune itself unasked?** SPEC.md says that callers request tuning, so the
+  board starts untuned and tunes only on request.
+- **Is a note that only the pedal sustains "released" or "held"?** Its key is up, so it counts as
+  released when voices run out. It's still sounding, so its voice isn't calibrated.
+- **When is a voice "hopeless"?** After three failed calibrations in a row. It then stays retired
+  until the server restarts.
+- **Does each caller have its own keyboard?** No. They share one keyboard and one pedal, as merged
+  MIDI inputs do.
+- **What will the real board's frames and parts be?** SPEC.md doesn't say, so the protocol and the
+  oscillators' tolerances are this program's own.
+
+## Rules that must always hold
+
+1. Tuning never takes a voice that I can hear.
+2. A calibration that fails or is interrupted leaves the voice's old table as it was.
+3. A note never plays on two voices.
+4. A note that I'm holding is only cut off when there's no silent or released voice to take.
+5. A retired voice never plays again, and a healthy voice is never retired.
+6. No note hangs once its key and the pedal are up, or their caller has gone.
+7. A healthy voice that has just been tuned plays in tune.
