@@ -1,0 +1,30 @@
+# The protocol
+
+Each message is a *frame*: a two-byte size, and then that many bytes. The first of those is the
+frame's kind. Numbers are big-endian, and a field is one byte unless it says otherwise. Kinds are
+given in hex. Voices are numbered from 0.
+
+Every request gets one reply, in order. You can send more requests without waiting for it.
+
+## Requests
+
+| Kind | Name | Fields | Reply |
+|-|-|-|-|
+| 01 | GET_STATUS | | STATUS |
+
+## Replies
+
+| Kind | Name | Fields |
+|-|-|-|
+| 81 | STATUS | the number of voices, and a voice record for each |
+| FF | GOODBYE | 1 malformed request, 2 server full, 3 shutting down, 4 frame took over 10 s |
+
+The server closes the connection after GOODBYE. A request is malformed if its kind is unknown, its
+size is wrong, or a field is outside the range given here. A caller may stay silent between frames
+for as long as it likes.
+
+## A voice record
+
+| Bytes | Field | Values |
+|-|-|-|
+| 1 | state | 0 silent |

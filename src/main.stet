@@ -1,0 +1,30 @@
+// A TCP server that stands in for a board of drifting analog oscillators.
+import cli
+import net
+import tasks
+import server/listener
+import ./board { Board, VoiceCount }
+import ./state { Shared }
+import ./talk
+
+// Simulates an analog synthesizer's voice board.
+data Options is cli.Cli {
+  listen: net.Address,     // where callers connect
+  voices: VoiceCount = 8,  // how many voices the board has
+}
+
+// The exit code is 2 for a bad option, and 1 for any other failure.
+fn main() {
+  Options { listen: address, voices } = cli.read<Options>("voice-board")
+  with Shared = state.new(Board(voices)) {
+    has_listened = listener.serve(
+      address.host,
+      address.port,
+      talk.options,
+      port => Console.line("listening on {address.line_with_port(port)}"),
+      connection => talk.handle_connection(edit connection),
+      talk.send_goodbye,
+    )
+    if not has_listened { tasks.quit(1) }
+  }
+}

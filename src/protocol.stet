@@ -1,0 +1,49 @@
+// The frames that PROTOCOL.md describes.
+import ./voice { Activity, Voice }
+
+pub const header_size = 2
+pub const max_request_size = 1
+
+pub type Request = | get_status
+
+pub type Reply = status(List<Voice>) | goodbye(Goodbye)
+
+pub table Goodbye | code: u8 {
+  malformed       | 1
+  full            | 2
+  shutting_down   | 3
+  too_slow        | 4
+}
+
+// What the start of a connection's unread input holds. `size` includes the header.
+pub type Parsed = request(request: Request, size: Size) | incomplete | malformed
+
+pub fn parse_frame(input: [u8]) -> Parsed {
+  body_size = input.be16(0) else return :incomplete
+  if body_size > max_request_size { return :malformed }
+  size = header_size + Size(body_size)
+  body = input.slice(header_size, size) else return :incomplete
+  request = parse_request(body) else return :malformed
+  :request(request, size)
+}
+
+fn parse_request(body: [u8]) -> Request? {
+  match body {
+    [0x01] => :get_status
+    else => none
+  }
+}
+
+pub fn Reply.frame(self) -> List<u8> {
+  body = @body()
+  concat([u16(body.size).be_bytes(), body])
+}
+
+fn Reply.body(self) -> List<u8> {
+  match self {
+    :status(voices) => [0x81, u8(voices.size)] + voices.map(voice => state_code(voice.activity))
+    :goodbye(reason) => [0xFF, reason.code]
+  }
+}
+
+table state_code(activity: Activity) -> u8 { :silent => 0 }

@@ -1,0 +1,53 @@
+// Handles one connection: it reads each frame, carries out the request, and sends the reply.
+import net
+import shared_state
+import tasks
+import server/listener
+import ./protocol { Goodbye, Reply, Request }
+import ./state { Shared }
+
+const board_changed = tasks.Notify.new()
+
+pub const options: listener.Options = listener.Options {
+  files_per_connection: 0,
+  request_read_timeout: 10s,
+  shutdown_timeout: 4s,
+  limits: tasks.Limits { cpu: :per_slice(10s), memory: 1 << 20 },
+}
+
+pub fn handle_connection(edit connection: listener.Connection) {
+  loop {
+    connection.mark_idle()  // A shutdown doesn't wait for a connection that is between requests.
+
+    // A player may hold a chord for any length of time. TCP keepalive drops a dead caller.
+    _ = connection.wait_for_more_input_or(board_changed, forever, () => false)
+    match protocol.parse_frame(connection.buffered()) {
+      :request(request, size) => {
+        connection.skip(size)
+        connection.send(answer(request).frame())
+      }
+      :incomplete => {}
+      // The caller may be speaking some other protocol, so nothing after this can be trusted.
+      :malformed => return connection.send(Reply.goodbye(:malformed).frame())
+    }
+  }
+}
+
+fn answer(request: Request) -> Reply {
+  match request {
+    :get_status => :status(shared_state.read(Shared, board => board.voices))
+  }
+}
+
+// The listener calls this whenever a connection ends, unless handle_connection returned normally.
+pub fn send_goodbye(socket: net.Conn, reason: listener.EndReason) {
+  goodbye: Goodbye = match reason {
+    :too_long => :malformed
+    :full => :full
+    :draining => :shutting_down
+    :idle => :too_slow
+    :stopped(_) | :closed | :aborted => return
+  }
+
+  _ = Net.write(socket, Reply.goodbye(goodbye).frame())
+}

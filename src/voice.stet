@@ -1,0 +1,5 @@
+// What the board knows about one voice.
+
+pub type Activity = | silent
+
+pub data Voice { activity: Activity = :silent }
