@@ -22,3 +22,10 @@
 5. A retired voice never plays again, and a healthy voice is never retired.
 6. No note hangs once its key and the pedal are up, or their caller has gone.
 7. A healthy voice that has just been tuned plays in tune.
+
+## Other rules
+
+- A note that's still sounding keeps its voice when it's pressed again. Presses aren't counted, so
+  one release ends it.
+- Among equally good voices, a note takes the one that has been in its state longest.
+- A note that loses its voice doesn't come back when another is free, and releasing it does nothing.

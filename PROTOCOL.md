@@ -2,7 +2,7 @@
 
 Each message is a *frame*: a two-byte size, and then that many bytes. The first of those is the
 frame's kind. Numbers are big-endian, and a field is one byte unless it says otherwise. Kinds are
-given in hex. Voices are numbered from 0.
+given in hex. Voices are numbered from 0, and a note is a MIDI note number from 0 to 127.
 
 Every request gets one reply, in order. You can send more requests without waiting for it.
 
@@ -11,12 +11,17 @@ Every request gets one reply, in order. You can send more requests without waiti
 | Kind | Name | Fields | Reply |
 |-|-|-|-|
 | 01 | GET_STATUS | | STATUS |
+| 02 | PRESS | note | PRESSED, or REFUSED 1 |
+| 03 | RELEASE | note | RELEASED |
 
 ## Replies
 
 | Kind | Name | Fields |
 |-|-|-|
 | 81 | STATUS | the number of voices, and a voice record for each |
+| 82 | PRESSED | note, voice, the note that it cut off or FF |
+| 83 | RELEASED | note, and its voice, or FF if it wasn't held on one |
+| FE | REFUSED | 1 no voice left. A refused request changes nothing |
 | FF | GOODBYE | 1 malformed request, 2 server full, 3 shutting down, 4 frame took over 10 s |
 
 The server closes the connection after GOODBYE. A request is malformed if its kind is unknown, its
@@ -27,4 +32,4 @@ for as long as it likes.
 
 | Bytes | Field | Values |
 |-|-|-|
-| 1 | state | 0 silent |
+| 1 | state | 0 silent, 1 held, 2 fading |

@@ -1,12 +1,80 @@
 // The board's firmware, which decides what each voice does.
-import ./voice { Voice }
+import ./pitch { Note }
+import ./voice { Activity, Voice }
 
 pub const max_voices = 64
 
 pub type VoiceCount = Int where 1 <= it <= max_voices
 
-pub type Board { pub readonly voices: List<Voice> }
+pub type Board {
+  pub readonly voices: List<Voice>,
+  pub readonly uptime: Duration = 0s,
+  release_time: Duration,
+  changes: Int = 0,  // the source of each voice's `since`
+}
+  // A note never plays on two voices.
+  claim every i in 0..@voices.size {
+    every j in 0..@voices.size {
+      if i != j and @voices[i].is_sounding() { @voices[i].note() != @voices[j].note() }
+    }
+  }
 
-pub fn Board.new(voice_count: VoiceCount) -> Board {
-  Board { voices: List.filled(voice_count, Voice {}) }
+pub fn Board.new(voice_count: VoiceCount, release_time: Duration) -> Board {
+  Board { voices: List.filled(voice_count, Voice {}), release_time }
+}
+
+// Where a note went, and the other note that it cut off there.
+pub data Assignment { voice: Size, stolen: Note? }
+
+pub fn Board.press(edit self, note: Note) -> Assignment? {
+  claim @voices.size == old @voices.size
+
+  // The note is held on the voice that's reported, and no other voice is touched.
+  claim if result is some(given) {
+    given.voice < @voices.size
+      and @voices[given.voice].activity == :held(note)
+      and every i in 0..@voices.size { i == given.voice or @voices[i] == (old @voices)[i] }
+  }
+
+  // Another held note is only cut off if there's no silent or released voice.
+  claim if result is some(given) and (old @voices)[given.voice].activity is :held(other) {
+    other == note or every voice in old @voices { voice.activity is :held(_) }
+  }
+
+  // No note at all is cut off while there's a silent voice.
+  claim if result is some(given) and (old @voices)[given.voice].note() is some(other) {
+    other == note or every voice in old @voices { voice.is_sounding() }
+  }
+
+  index = try @voices.find_min_by(voice => (voice.cost_to_take(note), voice.since))
+  previous = @voices[index].note()
+  begin(edit @voices[index], :held(note), edit @changes)
+  Assignment { voice: index, stolen: if previous == note { none } else { previous } }
+}
+
+// Returns the voice that was holding the note, if one was.
+pub fn Board.release(edit self, note: Note) -> Size? {
+  index = try @voices.find_where(voice => voice.activity == :held(note))
+  begin(edit @voices[index], :fading(note, @uptime + @release_time), edit @changes)
+  index
+}
+
+// When the next released note will fall silent.
+pub fn Board.next_fade_end(self) -> Duration? {
+  @voices.filter_map(voice => if voice.activity is :fading(_, ends) { ends } else { none }).min()
+}
+
+pub fn Board.advance(edit self, uptime: Duration) {
+  @uptime = uptime
+  for edit voice in @voices {
+    if voice.activity is :fading(_, ends) and ends <= uptime {
+      begin(edit voice, :silent, edit @changes)
+    }
+  }
+}
+
+fn begin(edit voice: Voice, take activity: Activity, edit changes: Int) {
+  changes += 1
+  voice.activity = activity
+  voice.since = changes
 }

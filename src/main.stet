@@ -7,16 +7,19 @@ import ./board { Board, VoiceCount }
 import ./state { Shared }
 import ./talk
 
+type ReleaseTime = Duration where it >= 0s, "can't be negative"
+
 // Simulates an analog synthesizer's voice board.
 data Options is cli.Cli {
-  listen: net.Address,     // where callers connect
-  voices: VoiceCount = 8,  // how many voices the board has
+  listen: net.Address,           // where callers connect
+  voices: VoiceCount = 8,        // how many voices the board has
+  release: ReleaseTime = 500ms,  // how long a released note takes to fall silent
 }
 
 // The exit code is 2 for a bad option, and 1 for any other failure.
 fn main() {
-  Options { listen: address, voices } = cli.read<Options>("voice-board")
-  with Shared = state.new(Board(voices)) {
+  Options { listen: address, voices, release } = cli.read<Options>("voice-board")
+  with Shared = state.new(Board(voices, release)) {
     has_listened = listener.serve(
       address.host,
       address.port,

@@ -1,5 +1,6 @@
 // These tests run the real main on a simulated network and clock. They spell out the bytes of
 // PROTOCOL.md, and don't use the server's own encoder.
+import tasks
 import server/scenarios { checkpoint, send_sigterm, wait, write_bytes }
 
 with scenarios
@@ -19,8 +20,38 @@ fn ask(connection: Str, request: [u8]) -> List<u8> {
   reply[2..]
 }
 
+type VoiceState = silent | held | fading  // in the order of their codes
+
+fn states() -> List<VoiceState> {
+  ask("observer", [0x01])[2..].map(code => VoiceState.all[code])
+}
+
 test "a new board's voices are silent" {
   with_board(2, () => { expect ask("a", [0x01]) == [0x81, 2, 0, 0] })
+}
+
+test "callers share a keyboard, and are told each note's voice" {
+  with_board(2, () => {
+    expect ask("a", [0x02, 60]) == [0x82, 60, 0, 0xFF]
+    expect ask("b", [0x02, 64]) == [0x82, 64, 1, 0xFF]
+    expect ask("a", [0x03, 64]) == [0x83, 64, 1]
+    expect states() == [:held, :fading]
+    expect ask("b", [0x02, 67]) == [0x82, 67, 1, 64]
+    expect ask("b", [0x03, 64]) == [0x83, 64, 0xFF]
+    _ = ask("a", [0x03, 60])
+    wait(500ms)
+    expect states() == [:silent, :held]
+  })
+}
+
+test "callers who press at the same time share a voice only if they pressed the same note" {
+  with_board(4, () => {
+    notes: [u8; 3] = [60, 64, 60]
+    voices =
+      simulate(only: [], () => tasks.map_index(3, i => ask("caller-{i}", [0x02, notes[i]])[2]))
+    expect voices[0] == voices[2] and voices[0] != voices[1]
+    expect states() == [:held, :held, :silent, :silent]
+  })
 }
 
 test "frames are answered in order, however they're split" {
@@ -34,7 +65,7 @@ test "frames are answered in order, however they're split" {
 
 test "a malformed frame ends the connection, and what follows it is ignored" {
   with_board(1, () => {
-    bad: List<u8> = each([0, 0], [0, 1, 0x7F], [0, 2, 0x01, 0], [255, 255])
+    bad: List<u8> = each([0, 0], [0, 1, 0x7F], [0, 2, 0x01, 0], [0, 2, 0x02, 128], [255, 255])
     reply = write_bytes("a", bad + frame([0x01]), 1s)
     expect reply.bytes() == frame([0xFF, 1])
     expect reply.is_closed()

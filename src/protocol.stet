@@ -1,12 +1,24 @@
 // The frames that PROTOCOL.md describes.
+import ./board { Assignment }
+import ./pitch { Note }
 import ./voice { Activity, Voice }
 
 pub const header_size = 2
-pub const max_request_size = 1
+pub const max_request_size = 2
+const absent: u8 = 0xFF  // stands for no note, or no voice
 
-pub type Request = | get_status
+pub type Request = get_status | press(Note) | release(Note)
 
-pub type Reply = status(List<Voice>) | goodbye(Goodbye)
+pub type Reply =
+  | status(List<Voice>)
+  | pressed(note: Note, assignment: Assignment)
+  | released(note: Note, voice: Size?)
+  | refused(Refusal)
+  | goodbye(Goodbye)
+
+pub table Refusal | code: u8 {
+  no_voice_left   | 1
+}
 
 pub table Goodbye | code: u8 {
   malformed       | 1
@@ -30,6 +42,8 @@ pub fn parse_frame(input: [u8]) -> Parsed {
 fn parse_request(body: [u8]) -> Request? {
   match body {
     [0x01] => :get_status
+    [0x02, note] => :press(try Note.of(note))
+    [0x03, note] => :release(try Note.of(note))
     else => none
   }
 }
@@ -42,8 +56,17 @@ pub fn Reply.frame(self) -> List<u8> {
 fn Reply.body(self) -> List<u8> {
   match self {
     :status(voices) => [0x81, u8(voices.size)] + voices.map(voice => state_code(voice.activity))
+    :pressed(note, given) => [0x82, u8(note), u8(given.voice), optional_byte(given.stolen)]
+    :released(note, voice) => [0x83, u8(note), optional_byte(voice)]
+    :refused(reason) => [0xFE, reason.code]
     :goodbye(reason) => [0xFF, reason.code]
   }
 }
 
-table state_code(activity: Activity) -> u8 { :silent => 0 }
+fn optional_byte(number: Int?) -> u8 { u8(number else return absent) }
+
+table state_code(activity: Activity) -> u8 {
+  :silent       => 0
+  :held(_)      => 1
+  :fading(_, _) => 2
+}

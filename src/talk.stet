@@ -1,10 +1,10 @@
 // Handles one connection: it reads each frame, carries out the request, and sends the reply.
 import net
-import shared_state
 import tasks
 import server/listener
-import ./protocol { Goodbye, Reply, Request }
-import ./state { Shared }
+import ./commands
+import ./protocol { Goodbye, Reply }
+import ./state
 
 const board_changed = tasks.Notify.new()
 
@@ -24,18 +24,12 @@ pub fn handle_connection(edit connection: listener.Connection) {
     match protocol.parse_frame(connection.buffered()) {
       :request(request, size) => {
         connection.skip(size)
-        connection.send(answer(request).frame())
+        connection.send(state.change((edit board) => commands.run(edit board, request)).frame())
       }
       :incomplete => {}
       // The caller may be speaking some other protocol, so nothing after this can be trusted.
       :malformed => return connection.send(Reply.goodbye(:malformed).frame())
     }
-  }
-}
-
-fn answer(request: Request) -> Reply {
-  match request {
-    :get_status => :status(shared_state.read(Shared, board => board.voices))
   }
 }
 

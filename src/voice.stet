@@ -1,5 +1,33 @@
 // What the board knows about one voice.
+import ./pitch { Note }
 
-pub type Activity = | silent
+pub type Activity =
+  | silent
+  | held(note: Note)
+  | fading(note: Note, ends: Duration)  // released, and heard until the board's uptime is `ends`
 
-pub data Voice { activity: Activity = :silent }
+pub data Voice {
+  activity: Activity = :silent,
+  // Orders the voices by when their activities began. The clock could give two the same time.
+  since: Int = 0,
+}
+
+// The note that can be heard, if there is one.
+pub fn Voice.note(self) -> Note? {
+  match @activity {
+    :held(note) | :fading(note, _) => note
+    :silent => none
+  }
+}
+
+pub fn Voice.is_sounding(self) -> Bool { @note() is not none }
+
+// Ranks the harm done by playing `note` on this voice. A new note goes where it's least.
+pub fn Voice.cost_to_take(self, note: Note) -> Int {
+  if @note() == note { return 0 }
+  match @activity {
+    :silent => 1
+    :fading(_, _) => 2
+    :held(_) => 3
+  }
+}

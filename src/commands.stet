@@ -1,0 +1,11 @@
+// Carries out each request. Nothing here waits.
+import ./board { Board }
+import ./protocol { Reply, Request }
+
+pub fn run(edit board: Board, request: Request) -> Reply {
+  match request {
+    :get_status => :status(board.voices)
+    :press(note) => :pressed(note, board.press(note) else return :refused(:no_voice_left))
+    :release(note) => :released(note, board.release(note))
+  }
+}
