@@ -29,3 +29,4 @@
   one release ends it.
 - Among equally good voices, a note takes the one that has been in its state longest.
 - A note that loses its voice doesn't come back when another is free, and releasing it does nothing.
+- The pedal doesn't catch a note that's already fading.

@@ -13,6 +13,7 @@ Every request gets one reply, in order. You can send more requests without waiti
 | 01 | GET_STATUS | | STATUS |
 | 02 | PRESS | note | PRESSED, or REFUSED 1 |
 | 03 | RELEASE | note | RELEASED |
+| 04 | SET_PEDAL | 0 up, 1 down | PEDAL_SET |
 
 ## Replies
 
@@ -21,6 +22,7 @@ Every request gets one reply, in order. You can send more requests without waiti
 | 81 | STATUS | the number of voices, and a voice record for each |
 | 82 | PRESSED | note, voice, the note that it cut off or FF |
 | 83 | RELEASED | note, and its voice, or FF if it wasn't held on one |
+| 84 | PEDAL_SET | 0 up, 1 down |
 | FE | REFUSED | 1 no voice left. A refused request changes nothing |
 | FF | GOODBYE | 1 malformed request, 2 server full, 3 shutting down, 4 frame took over 10 s |
 
@@ -32,4 +34,4 @@ for as long as it likes.
 
 | Bytes | Field | Values |
 |-|-|-|
-| 1 | state | 0 silent, 1 held, 2 fading |
+| 1 | state | 0 silent, 1 held, 2 fading, 3 sustained by the pedal |

@@ -8,6 +8,7 @@ pub type VoiceCount = Int where 1 <= it <= max_voices
 
 pub type Board {
   pub readonly voices: List<Voice>,
+  pub readonly is_pedal_down: Bool = false,
   pub readonly uptime: Duration = 0s,
   release_time: Duration,
   changes: Int = 0,  // the source of each voice's `since`
@@ -18,6 +19,9 @@ pub type Board {
       if i != j and @voices[i].is_sounding() { @voices[i].note() != @voices[j].note() }
     }
   }
+
+  // No note is left sustained once the pedal is up.
+  claim @is_pedal_down or every voice in @voices { voice.activity is not :sustained(_) }
 
 pub fn Board.new(voice_count: VoiceCount, release_time: Duration) -> Board {
   Board { voices: List.filled(voice_count, Voice {}), release_time }
@@ -54,9 +58,30 @@ pub fn Board.press(edit self, note: Note) -> Assignment? {
 
 // Returns the voice that was holding the note, if one was.
 pub fn Board.release(edit self, note: Note) -> Size? {
+  claim every voice in @voices { voice.activity != :held(note) }
+
   index = try @voices.find_where(voice => voice.activity == :held(note))
-  begin(edit @voices[index], :fading(note, @uptime + @release_time), edit @changes)
+  released: Activity = if @is_pedal_down {
+    :sustained(note)
+  } else {
+    :fading(note, @uptime + @release_time)
+  }
+
+  begin(edit @voices[index], released, edit @changes)
   index
+}
+
+pub fn Board.press_pedal(edit self) { @is_pedal_down = true }
+
+pub fn Board.lift_pedal(edit self) {
+  // Each voice keeps its `since`, so the note whose key came up first is still taken first.
+  for edit voice in @voices {
+    if voice.activity is :sustained(note) {
+      voice.activity = :fading(note, @uptime + @release_time)
+    }
+  }
+
+  @is_pedal_down = false
 }
 
 // When the next released note will fall silent.

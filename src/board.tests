@@ -46,3 +46,26 @@ test "releasing a note that lost its voice leaves the new note alone" {
   board.advance(1h)
   expect board.notes() == [64]
 }
+
+test "the pedal keeps released notes until it's lifted, and doesn't catch a fading one" {
+  var board = playing(3, [60, 64, 67])
+  _ = board.release(60)
+  board.press_pedal()
+  _ = board.release(64)
+  board.advance(10s)
+  expect board.notes() == [none, 64, 67]
+  board.lift_pedal()
+  expect board.notes() == [none, 64, 67]
+  board.advance(11s)
+  expect board.notes() == [none, none, 67]
+}
+
+test "a sustained note is taken after a fading one, and before a held one" {
+  var board = playing(3, [60, 64, 67])
+  _ = board.release(67)
+  board.press_pedal()
+  _ = board.release(64)
+  expect board.press(70)?.stolen == 67
+  expect board.press(71)?.stolen == 64
+  expect board.press(72)?.stolen == 60
+}

@@ -7,5 +7,9 @@ pub fn run(edit board: Board, request: Request) -> Reply {
     :get_status => :status(board.voices)
     :press(note) => :pressed(note, board.press(note) else return :refused(:no_voice_left))
     :release(note) => :released(note, board.release(note))
+    :set_pedal(is_down) => {
+      if is_down { board.press_pedal() } else { board.lift_pedal() }
+      :pedal_set(is_down)
+    }
   }
 }

@@ -20,7 +20,7 @@ fn ask(connection: Str, request: [u8]) -> List<u8> {
   reply[2..]
 }
 
-type VoiceState = silent | held | fading  // in the order of their codes
+type VoiceState = silent | held | fading | sustained  // in the order of their codes
 
 fn states() -> List<VoiceState> {
   ask("observer", [0x01])[2..].map(code => VoiceState.all[code])
@@ -54,6 +54,18 @@ test "callers who press at the same time share a voice only if they pressed the 
   })
 }
 
+test "the pedal sustains a released note" {
+  with_board(1, () => {
+    expect ask("a", [0x04, 1]) == [0x84, 1]
+    _ = ask("a", [0x02, 60])
+    _ = ask("a", [0x03, 60])
+    wait(10s)
+    expect states() == [:sustained]
+    expect ask("a", [0x04, 0]) == [0x84, 0]
+    expect states() == [:fading]
+  })
+}
+
 test "frames are answered in order, however they're split" {
   with_board(1, () => {
     status = frame(ask("a", [0x01]))
@@ -65,7 +77,8 @@ test "frames are answered in order, however they're split" {
 
 test "a malformed frame ends the connection, and what follows it is ignored" {
   with_board(1, () => {
-    bad: List<u8> = each([0, 0], [0, 1, 0x7F], [0, 2, 0x01, 0], [0, 2, 0x02, 128], [255, 255])
+    bad: List<u8> =
+      each([0, 0], [0, 1, 0x7F], [0, 2, 0x01, 0], [0, 2, 0x02, 128], [0, 2, 0x04, 2], [255, 255])
     reply = write_bytes("a", bad + frame([0x01]), 1s)
     expect reply.bytes() == frame([0xFF, 1])
     expect reply.is_closed()

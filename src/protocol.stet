@@ -7,12 +7,13 @@ pub const header_size = 2
 pub const max_request_size = 2
 const absent: u8 = 0xFF  // stands for no note, or no voice
 
-pub type Request = get_status | press(Note) | release(Note)
+pub type Request = get_status | press(Note) | release(Note) | set_pedal(is_down: Bool)
 
 pub type Reply =
   | status(List<Voice>)
   | pressed(note: Note, assignment: Assignment)
   | released(note: Note, voice: Size?)
+  | pedal_set(is_down: Bool)
   | refused(Refusal)
   | goodbye(Goodbye)
 
@@ -44,6 +45,7 @@ fn parse_request(body: [u8]) -> Request? {
     [0x01] => :get_status
     [0x02, note] => :press(try Note.of(note))
     [0x03, note] => :release(try Note.of(note))
+    [0x04, position] if position <= 1 => :set_pedal(position == 1)
     else => none
   }
 }
@@ -58,9 +60,14 @@ fn Reply.body(self) -> List<u8> {
     :status(voices) => [0x81, u8(voices.size)] + voices.map(voice => state_code(voice.activity))
     :pressed(note, given) => [0x82, u8(note), u8(given.voice), optional_byte(given.stolen)]
     :released(note, voice) => [0x83, u8(note), optional_byte(voice)]
+    :pedal_set(is_down) => [0x84, flag(is_down)]
     :refused(reason) => [0xFE, reason.code]
     :goodbye(reason) => [0xFF, reason.code]
   }
+}
+
+fn flag(is_set: Bool) -> u8 {
+  if is_set { 1 } else { 0 }
 }
 
 fn optional_byte(number: Int?) -> u8 { u8(number else return absent) }
@@ -69,4 +76,5 @@ table state_code(activity: Activity) -> u8 {
   :silent       => 0
   :held(_)      => 1
   :fading(_, _) => 2
+  :sustained(_) => 3
 }

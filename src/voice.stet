@@ -4,6 +4,7 @@ import ./pitch { Note }
 pub type Activity =
   | silent
   | held(note: Note)
+  | sustained(note: Note)               // released, and kept by the pedal
   | fading(note: Note, ends: Duration)  // released, and heard until the board's uptime is `ends`
 
 pub data Voice {
@@ -15,7 +16,7 @@ pub data Voice {
 // The note that can be heard, if there is one.
 pub fn Voice.note(self) -> Note? {
   match @activity {
-    :held(note) | :fading(note, _) => note
+    :held(note) | :sustained(note) | :fading(note, _) => note
     :silent => none
   }
 }
@@ -28,6 +29,7 @@ pub fn Voice.cost_to_take(self, note: Note) -> Int {
   match @activity {
     :silent => 1
     :fading(_, _) => 2
-    :held(_) => 3
+    :sustained(_) => 3
+    :held(_) => 4
   }
 }
