@@ -30,3 +30,5 @@
 - Among equally good voices, a note takes the one that has been in its state longest.
 - A note that loses its voice doesn't come back when another is free, and releasing it does nothing.
 - The pedal doesn't catch a note that's already fading.
+- Any caller can release any note or lift the pedal. Each belongs to the caller that pressed it
+  last, and is let go when that caller's connection ends.

@@ -1,6 +1,6 @@
 // The board's firmware, which decides what each voice does.
 import ./pitch { Note }
-import ./voice { Activity, Voice }
+import ./voice { Activity, Caller, Voice }
 
 pub const max_voices = 64
 
@@ -8,7 +8,7 @@ pub type VoiceCount = Int where 1 <= it <= max_voices
 
 pub type Board {
   pub readonly voices: List<Voice>,
-  pub readonly is_pedal_down: Bool = false,
+  pub readonly pedal_holder: Caller? = none,
   pub readonly uptime: Duration = 0s,
   release_time: Duration,
   changes: Int = 0,  // the source of each voice's `since`
@@ -21,7 +21,7 @@ pub type Board {
   }
 
   // No note is left sustained once the pedal is up.
-  claim @is_pedal_down or every voice in @voices { voice.activity is not :sustained(_) }
+  claim @pedal_holder is not none or every voice in @voices { voice.activity is not :sustained(_) }
 
 pub fn Board.new(voice_count: VoiceCount, release_time: Duration) -> Board {
   Board { voices: List.filled(voice_count, Voice {}), release_time }
@@ -30,19 +30,19 @@ pub fn Board.new(voice_count: VoiceCount, release_time: Duration) -> Board {
 // Where a note went, and the other note that it cut off there.
 pub data Assignment { voice: Size, stolen: Note? }
 
-pub fn Board.press(edit self, note: Note) -> Assignment? {
+pub fn Board.press(edit self, note: Note, caller: Caller) -> Assignment? {
   claim @voices.size == old @voices.size
 
   // The note is held on the voice that's reported, and no other voice is touched.
   claim if result is some(given) {
     given.voice < @voices.size
-      and @voices[given.voice].activity == :held(note)
+      and @voices[given.voice].activity == :held(note, caller)
       and every i in 0..@voices.size { i == given.voice or @voices[i] == (old @voices)[i] }
   }
 
   // Another held note is only cut off if there's no silent or released voice.
-  claim if result is some(given) and (old @voices)[given.voice].activity is :held(other) {
-    other == note or every voice in old @voices { voice.activity is :held(_) }
+  claim if result is some(given) and (old @voices)[given.voice].activity is :held(other, _) {
+    other == note or every voice in old @voices { voice.activity is :held(_, _) }
   }
 
   // No note at all is cut off while there's a silent voice.
@@ -52,16 +52,16 @@ pub fn Board.press(edit self, note: Note) -> Assignment? {
 
   index = try @voices.find_min_by(voice => (voice.cost_to_take(note), voice.since))
   previous = @voices[index].note()
-  begin(edit @voices[index], :held(note), edit @changes)
+  begin(edit @voices[index], :held(note, caller), edit @changes)
   Assignment { voice: index, stolen: if previous == note { none } else { previous } }
 }
 
 // Returns the voice that was holding the note, if one was.
 pub fn Board.release(edit self, note: Note) -> Size? {
-  claim every voice in @voices { voice.activity != :held(note) }
+  claim every voice in @voices { not voice.is_holding(note) }
 
-  index = try @voices.find_where(voice => voice.activity == :held(note))
-  released: Activity = if @is_pedal_down {
+  index = try @voices.find_where(voice => voice.is_holding(note))
+  released: Activity = if @is_pedal_down() {
     :sustained(note)
   } else {
     :fading(note, @uptime + @release_time)
@@ -71,9 +71,13 @@ pub fn Board.release(edit self, note: Note) -> Size? {
   index
 }
 
-pub fn Board.press_pedal(edit self) { @is_pedal_down = true }
+pub fn Board.is_pedal_down(self) -> Bool { @pedal_holder is not none }
+
+pub fn Board.press_pedal(edit self, caller: Caller) { @pedal_holder = caller }
 
 pub fn Board.lift_pedal(edit self) {
+  claim @pedal_holder is none
+
   // Each voice keeps its `since`, so the note whose key came up first is still taken first.
   for edit voice in @voices {
     if voice.activity is :sustained(note) {
@@ -81,7 +85,20 @@ pub fn Board.lift_pedal(edit self) {
     }
   }
 
-  @is_pedal_down = false
+  @pedal_holder = none
+}
+
+// Lets go of the keys and the pedal that a departed caller was holding.
+pub fn Board.leave(edit self, caller: Caller) {
+  claim @pedal_holder != caller
+  claim every voice in @voices {
+    if voice.activity is :held(_, holder) { holder != caller }
+  }
+
+  if @pedal_holder == caller { @lift_pedal() }
+  for index in 0..@voices.size {
+    if @voices[index].activity is :held(note, holder) and holder == caller { _ = @release(note) }
+  }
 }
 
 // When the next released note will fall silent.

@@ -1,7 +1,7 @@
 // These tests run the real main on a simulated network and clock. They spell out the bytes of
 // PROTOCOL.md, and don't use the server's own encoder.
 import tasks
-import server/scenarios { checkpoint, send_sigterm, wait, write_bytes }
+import server/scenarios { checkpoint, close, send_sigterm, wait, write_bytes }
 
 with scenarios
 
@@ -63,6 +63,17 @@ test "the pedal sustains a released note" {
     expect states() == [:sustained]
     expect ask("a", [0x04, 0]) == [0x84, 0]
     expect states() == [:fading]
+  })
+}
+
+test "a caller's notes and pedal are let go, however its connection ends" {
+  with_board(2, () => {
+    _ = ask("a", [0x02, 60])
+    _ = ask("b", [0x02, 64])
+    _ = ask("a", [0x04, 1])
+    if each(true, false) { close("a") } else { expect ask("a", [0x7F]) == [0xFF, 1] }
+    wait(1s)
+    expect states() == [:silent, :held]
   })
 }
 

@@ -74,7 +74,7 @@ fn optional_byte(number: Int?) -> u8 { u8(number else return absent) }
 
 table state_code(activity: Activity) -> u8 {
   :silent       => 0
-  :held(_)      => 1
+  :held(_, _)   => 1
   :fading(_, _) => 2
   :sustained(_) => 3
 }

@@ -1,10 +1,11 @@
 // The one board that all connections share, kept in step with the clock.
 import shared_state { SharedState }
 import ./board { Board }
+import ./voice { Caller }
 
 pub shared port Shared = SharedState<State>
 
-pub type State { board: Board, powered_on: MonotonicTime }
+pub type State { board: Board, powered_on: MonotonicTime, callers_seen: Int = 0 }
 
 pub fn new(take board: Board) -> SharedState<State> {
   shared_state.new(State { board, powered_on: Clock.monotonic() })
@@ -17,3 +18,17 @@ pub fn change<R: Owned>(action: pure fn(edit Board) -> R) -> R {
     action(edit state.board)
   })
 }
+
+// However a connection ends, even in a panic, its Session is dropped and its notes are let go.
+pub unique type Session { pub readonly caller: Caller } cleanup leave(caller)
+
+pub fn join() -> Session {
+  id = shared_state.change(Shared, (state, _) => {
+    state.callers_seen += 1
+    state.callers_seen
+  })
+
+  Session { caller: Caller { id } }
+}
+
+fn leave(caller: Caller) { change((edit board) => board.leave(caller)) }

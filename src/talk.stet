@@ -16,6 +16,7 @@ pub const options: listener.Options = listener.Options {
 }
 
 pub fn handle_connection(edit connection: listener.Connection) {
+  session = state.join()
   loop {
     connection.mark_idle()  // A shutdown doesn't wait for a connection that is between requests.
 
@@ -24,7 +25,8 @@ pub fn handle_connection(edit connection: listener.Connection) {
     match protocol.parse_frame(connection.buffered()) {
       :request(request, size) => {
         connection.skip(size)
-        connection.send(state.change((edit board) => commands.run(edit board, request)).frame())
+        reply = state.change((edit board) => commands.run(edit board, session.caller, request))
+        connection.send(reply.frame())
       }
       :incomplete => {}
       // The caller may be speaking some other protocol, so nothing after this can be trusted.

@@ -1,9 +1,12 @@
 // What the board knows about one voice.
 import ./pitch { Note }
 
+// One connection. Its notes and its pedal are let go when it ends.
+pub data Caller { id: Int }
+
 pub type Activity =
   | silent
-  | held(note: Note)
+  | held(note: Note, holder: Caller)
   | sustained(note: Note)               // released, and kept by the pedal
   | fading(note: Note, ends: Duration)  // released, and heard until the board's uptime is `ends`
 
@@ -16,12 +19,14 @@ pub data Voice {
 // The note that can be heard, if there is one.
 pub fn Voice.note(self) -> Note? {
   match @activity {
-    :held(note) | :sustained(note) | :fading(note, _) => note
+    :held(note, _) | :sustained(note) | :fading(note, _) => note
     :silent => none
   }
 }
 
 pub fn Voice.is_sounding(self) -> Bool { @note() is not none }
+
+pub fn Voice.is_holding(self, note: Note) -> Bool { @activity is :held(held, _) and held == note }
 
 // Ranks the harm done by playing `note` on this voice. A new note goes where it's least.
 pub fn Voice.cost_to_take(self, note: Note) -> Int {
@@ -30,6 +35,6 @@ pub fn Voice.cost_to_take(self, note: Note) -> Int {
     :silent => 1
     :fading(_, _) => 2
     :sustained(_) => 3
-    :held(_) => 4
+    :held(_, _) => 4
   }
 }
