@@ -1,0 +1,34 @@
+// A simulated analog oscillator. The firmware never sees these numbers, and has to measure them.
+import random
+import ./pitch { Control }
+
+const pivot_note = 60.0  // where an error of scale makes no difference
+
+pub type Oscillator {
+  offset: F64,         // semitones, when it's cold
+  offset_drift: F64,   // what warming up adds to that
+  scale: F64,          // octaves played for each octave asked for, when it's cold
+  scale_drift: F64,    // what warming up adds to that
+  reset_seconds: F64,  // the capacitor's discharge, which lengthens each cycle and flattens the top
+}
+
+// Picks an oscillator's parts from within their tolerances.
+pub fn Oscillator.new(edit rng: random.Rng) -> Oscillator {
+  Oscillator {
+    offset: spread(edit rng, 0.4),
+    offset_drift: 0.15 + spread(edit rng, 0.1),
+    scale: 1.0 + spread(edit rng, 0.01),
+    scale_drift: spread(edit rng, 0.002),
+    reset_seconds: 1.0e-6 + spread(edit rng, 0.5e-6),
+  }
+}
+
+fn spread(edit rng: random.Rng, limit: F64) -> F64 { (2.0 * rng.float() - 1.0) * limit }
+
+// In hertz. `warmth` goes from 0 at power-on toward 1.
+pub fn Oscillator.frequency(self, control: Control, warmth: F64) -> F64 {
+  scale = @scale + @scale_drift * warmth
+  offset = @offset + @offset_drift * warmth
+  note = pivot_note + (pitch.ideal_note(control) - pivot_note) * scale + offset
+  1.0 / (1.0 / pitch.hertz(note) + @reset_seconds)
+}
