@@ -4,6 +4,9 @@ Each message is a *frame*: a two-byte size, and then that many bytes. The first 
 frame's kind. Numbers are big-endian, and a field is one byte unless it says otherwise. Kinds are
 given in hex. Voices are numbered from 0, and a note is a MIDI note number from 0 to 127.
 
+A *pitch error* is four bytes, signed, in hundredths of a cent, and is positive if the note is sharp.
+It's what a perfect tuner would show at that moment. Hex 80000000 means that there's nothing to hear.
+
 Every request gets one reply, in order. You can send more requests without waiting for it.
 
 ## Requests
@@ -19,8 +22,8 @@ Every request gets one reply, in order. You can send more requests without waiti
 
 | Kind | Name | Fields |
 |-|-|-|
-| 81 | STATUS | the number of voices, and a voice record for each |
-| 82 | PRESSED | note, voice, the note that it cut off or FF |
+| 81 | STATUS | warmth from 0 to 100, pedal (0 up, 1 down), the number of voices, and a voice record for each |
+| 82 | PRESSED | note, voice, the note that it cut off or FF, pitch error |
 | 83 | RELEASED | note, and its voice, or FF if it wasn't held on one |
 | 84 | PEDAL_SET | 0 up, 1 down |
 | FE | REFUSED | 1 no voice left. A refused request changes nothing |
@@ -35,3 +38,5 @@ for as long as it likes.
 | Bytes | Field | Values |
 |-|-|-|
 | 1 | state | 0 silent, 1 held, 2 fading, 3 sustained by the pedal |
+| 1 | note | FF if it has none |
+| 4 | pitch error | |

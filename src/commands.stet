@@ -1,15 +1,19 @@
 // Carries out each request. Nothing here waits.
-import ./board { Board }
 import ./protocol { Reply, Request }
+import ./simulator { Simulator }
+import ./status { Status }
 import ./voice { Caller }
 
-pub fn run(edit board: Board, caller: Caller, request: Request) -> Reply {
+pub fn run(edit simulator: Simulator, caller: Caller, request: Request) -> Reply {
   match request {
-    :get_status => :status(board.voices)
-    :press(note) => :pressed(note, board.press(note, caller) else return :refused(:no_voice_left))
-    :release(note) => :released(note, board.release(note))
+    :get_status => :status(Status.of(simulator))
+    :press(note) => {
+      given = simulator.board.press(note, caller) else return :refused(:no_voice_left)
+      :pressed(note, given, simulator.pitch_error(given.voice))
+    }
+    :release(note) => :released(note, simulator.board.release(note))
     :set_pedal(is_down) => {
-      if is_down { board.press_pedal(caller) } else { board.lift_pedal() }
+      if is_down { simulator.board.press_pedal(caller) } else { simulator.board.lift_pedal() }
       :pedal_set(is_down)
     }
   }

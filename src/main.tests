@@ -22,21 +22,39 @@ fn ask(connection: Str, request: [u8]) -> List<u8> {
 
 type VoiceState = silent | held | fading | sustained  // in the order of their codes
 
+// The voice records of a STATUS.
+fn records(status: [u8]) -> List<List<u8>> { status[4..].chunks(6).map(record => copy record) }
+
 fn states() -> List<VoiceState> {
-  ask("observer", [0x01])[2..].map(code => VoiceState.all[code])
+  records(ask("observer", [0x01])).map(record => VoiceState.all[record[0]])
 }
 
-test "a new board's voices are silent" {
-  with_board(2, () => { expect ask("a", [0x01]) == [0x81, 2, 0, 0] })
+fn signed_at(bytes: [u8], at: Int) -> Int { i32.wrap(bytes.be32(at) else panic("it's too short")) }
+
+test "a new board is cold and silent" {
+  with_board(1, () => {
+    expect ask("a", [0x01]) == [0x81, 0, 0, 1, 0, 0xFF, 0x80, 0, 0, 0]
+  })
+}
+
+test "a note's pitch error is reported when it's pressed, and as it drifts" {
+  with_board(1, () => {
+    cold = signed_at(ask("a", [0x02, 60]), 4)
+    expect 0 < cold.abs() <= 4000
+    wait(5m)
+    status = ask("a", [0x01])
+    expect status[..6] == [0x81, 63, 0, 1, 1, 60]
+    expect 300 < signed_at(status, 6) - cold < 1600
+  })
 }
 
 test "callers share a keyboard, and are told each note's voice" {
   with_board(2, () => {
-    expect ask("a", [0x02, 60]) == [0x82, 60, 0, 0xFF]
-    expect ask("b", [0x02, 64]) == [0x82, 64, 1, 0xFF]
+    expect ask("a", [0x02, 60])[..4] == [0x82, 60, 0, 0xFF]
+    expect ask("b", [0x02, 64])[..4] == [0x82, 64, 1, 0xFF]
     expect ask("a", [0x03, 64]) == [0x83, 64, 1]
     expect states() == [:held, :fading]
-    expect ask("b", [0x02, 67]) == [0x82, 67, 1, 64]
+    expect ask("b", [0x02, 67])[..4] == [0x82, 67, 1, 64]
     expect ask("b", [0x03, 64]) == [0x83, 64, 0xFF]
     _ = ask("a", [0x03, 60])
     wait(500ms)
@@ -61,6 +79,7 @@ test "the pedal sustains a released note" {
     _ = ask("a", [0x03, 60])
     wait(10s)
     expect states() == [:sustained]
+    expect ask("a", [0x01])[2] == 1
     expect ask("a", [0x04, 0]) == [0x84, 0]
     expect states() == [:fading]
   })

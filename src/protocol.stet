@@ -1,7 +1,7 @@
 // The frames that PROTOCOL.md describes.
 import ./board { Assignment }
-import ./pitch { Note }
-import ./voice { Activity, Voice }
+import ./pitch { Note, PitchError }
+import ./status { Status, VoiceStatus }
 
 pub const header_size = 2
 pub const max_request_size = 2
@@ -10,8 +10,8 @@ const absent: u8 = 0xFF  // stands for no note, or no voice
 pub type Request = get_status | press(Note) | release(Note) | set_pedal(is_down: Bool)
 
 pub type Reply =
-  | status(List<Voice>)
-  | pressed(note: Note, assignment: Assignment)
+  | status(Status)
+  | pressed(note: Note, assignment: Assignment, pitch_error: PitchError?)
   | released(note: Note, voice: Size?)
   | pedal_set(is_down: Bool)
   | refused(Refusal)
@@ -57,8 +57,10 @@ pub fn Reply.frame(self) -> List<u8> {
 
 fn Reply.body(self) -> List<u8> {
   match self {
-    :status(voices) => [0x81, u8(voices.size)] + voices.map(voice => state_code(voice.activity))
-    :pressed(note, given) => [0x82, u8(note), u8(given.voice), optional_byte(given.stolen)]
+    :status(status) => [0x81] + status_bytes(status)
+    :pressed(note, given, error) => {
+      [0x82, u8(note), u8(given.voice), optional_byte(given.stolen)] + error_bytes(error)
+    }
     :released(note, voice) => [0x83, u8(note), optional_byte(voice)]
     :pedal_set(is_down) => [0x84, flag(is_down)]
     :refused(reason) => [0xFE, reason.code]
@@ -66,15 +68,22 @@ fn Reply.body(self) -> List<u8> {
   }
 }
 
+fn status_bytes(status: Status) -> List<u8> {
+  [u8(status.warmth), flag(status.is_pedal_down), u8(status.voices.size)]
+    + status.voices.flat_map(voice_bytes)
+}
+
+fn voice_bytes(voice: VoiceStatus) -> List<u8> {
+  [voice.state.code, optional_byte(voice.note)] + error_bytes(voice.pitch_error)
+}
+
+fn error_bytes(error: PitchError?) -> List<u8> {
+  signed = if error is some(known) { i32(known) } else { i32.min_value() }
+  u32.wrap(signed).be_bytes()  // two's complement
+}
+
 fn flag(is_set: Bool) -> u8 {
   if is_set { 1 } else { 0 }
 }
 
 fn optional_byte(number: Int?) -> u8 { u8(number else return absent) }
-
-table state_code(activity: Activity) -> u8 {
-  :silent       => 0
-  :held(_, _)   => 1
-  :fading(_, _) => 2
-  :sustained(_) => 3
-}

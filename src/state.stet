@@ -1,21 +1,21 @@
 // The one board that all connections share, kept in step with the clock.
 import shared_state { SharedState }
-import ./board { Board }
+import ./simulator { Simulator }
 import ./voice { Caller }
 
 pub shared port Shared = SharedState<State>
 
-pub type State { board: Board, powered_on: MonotonicTime, callers_seen: Int = 0 }
+pub type State { simulator: Simulator, powered_on: MonotonicTime, callers_seen: Int = 0 }
 
-pub fn new(take board: Board) -> SharedState<State> {
-  shared_state.new(State { board, powered_on: Clock.monotonic() })
+pub fn new(take simulator: Simulator) -> SharedState<State> {
+  shared_state.new(State { simulator, powered_on: Clock.monotonic() })
 }
 
 // Brings the board up to the present, and then applies `action` before anyone else can act.
-pub fn change<R: Owned>(action: pure fn(edit Board) -> R) -> R {
+pub fn change<R: Owned>(action: pure fn(edit Simulator) -> R) -> R {
   shared_state.change(Shared, (state, _) => {
-    state.board.advance(Clock.monotonic() - state.powered_on)
-    action(edit state.board)
+    state.simulator.advance(Clock.monotonic() - state.powered_on)
+    action(edit state.simulator)
   })
 }
 
@@ -31,4 +31,4 @@ pub fn join() -> Session {
   Session { caller: Caller { id } }
 }
 
-fn leave(caller: Caller) { change((edit board) => board.leave(caller)) }
+fn leave(caller: Caller) { change((edit simulator) => simulator.board.leave(caller)) }

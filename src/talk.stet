@@ -25,7 +25,8 @@ pub fn handle_connection(edit connection: listener.Connection) {
     match protocol.parse_frame(connection.buffered()) {
       :request(request, size) => {
         connection.skip(size)
-        reply = state.change((edit board) => commands.run(edit board, session.caller, request))
+        reply =
+          state.change((edit simulator) => commands.run(edit simulator, session.caller, request))
         connection.send(reply.frame())
       }
       :incomplete => {}

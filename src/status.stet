@@ -1,0 +1,41 @@
+// What callers can see of the board.
+import ./pitch { Note, PitchError }
+import ./simulator { Simulator }
+import ./voice { Activity }
+
+pub table VoiceState | code: u8 {
+  silent             | 0
+  held               | 1
+  fading             | 2
+  sustained          | 3
+}
+
+pub data VoiceStatus { state: VoiceState, note: Note?, pitch_error: PitchError? }
+
+pub type Percent = Int where 0 <= it <= 100
+
+pub data Status { warmth: Percent, is_pedal_down: Bool, voices: List<VoiceStatus> }
+
+pub fn Status.of(simulator: Simulator) -> Status {
+  Status {
+    warmth: (simulator.warmth() * 100.0).round().to_int(0, 100) else panic("warmth is a fraction"),
+    is_pedal_down: simulator.board.is_pedal_down(),
+    voices: List.filled_by(simulator.board.voices.size, index => voice_status(simulator, index)),
+  }
+}
+
+fn voice_status(simulator: Simulator, index: Size) -> VoiceStatus {
+  voice = simulator.board.voices[index]
+  VoiceStatus {
+    state: state_of(voice.activity),
+    note: voice.note(),
+    pitch_error: simulator.pitch_error(index),
+  }
+}
+
+table state_of(activity: Activity) -> VoiceState {
+  :silent       => :silent
+  :held(_, _)   => :held
+  :fading(_, _) => :fading
+  :sustained(_) => :sustained
+}
