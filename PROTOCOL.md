@@ -17,6 +17,7 @@ Every request gets one reply, in order. You can send more requests without waiti
 | 02 | PRESS | note | PRESSED, or REFUSED 1 |
 | 03 | RELEASE | note | RELEASED |
 | 04 | SET_PEDAL | 0 up, 1 down | PEDAL_SET |
+| 05 | GET_TABLE | voice | TABLE, or REFUSED 2 |
 
 ## Replies
 
@@ -26,8 +27,12 @@ Every request gets one reply, in order. You can send more requests without waiti
 | 82 | PRESSED | note, voice, the note that it cut off or FF, pitch error |
 | 83 | RELEASED | note, and its voice, or FF if it wasn't held on one |
 | 84 | PEDAL_SET | 0 up, 1 down |
-| FE | REFUSED | 1 no voice left. A refused request changes nothing |
+| 85 | TABLE | voice, and the two-byte control numbers for notes 0, 12, … 132 |
+| FE | REFUSED | 1 no voice left, 2 no such voice. A refused request changes nothing |
 | FF | GOODBYE | 1 malformed request, 2 server full, 3 shutting down, 4 frame took over 10 s |
+
+A note's control number is interpolated from its voice's table. A perfect oscillator would need
+6400 + 400 × note, and that's what an untuned table holds.
 
 The server closes the connection after GOODBYE. A request is malformed if its kind is unknown, its
 size is wrong, or a field is outside the range given here. A caller may stay silent between frames

@@ -1,4 +1,5 @@
 // The board's firmware, which decides what each voice does.
+import ./correction { CorrectionTable }
 import ./pitch { Note }
 import ./voice { Activity, Caller, Voice }
 
@@ -24,7 +25,8 @@ pub type Board {
   claim @pedal_holder is not none or every voice in @voices { voice.activity is not :sustained(_) }
 
 pub fn Board.new(voice_count: VoiceCount, release_time: Duration) -> Board {
-  Board { voices: List.filled(voice_count, Voice {}), release_time }
+  untuned = Voice { corrections: CorrectionTable.untuned() }
+  Board { voices: List.filled(voice_count, untuned), release_time }
 }
 
 // Where a note went, and the other note that it cut off there.

@@ -16,5 +16,9 @@ pub fn run(edit simulator: Simulator, caller: Caller, request: Request) -> Reply
       if is_down { simulator.board.press_pedal(caller) } else { simulator.board.lift_pedal() }
       :pedal_set(is_down)
     }
+    :get_table(index) => {
+      voice = simulator.board.voices.get(index) else return :refused(:no_such_voice)
+      :corrections(index, voice.corrections)
+    }
   }
 }

@@ -96,6 +96,15 @@ test "a caller's notes and pedal are let go, however its connection ends" {
   })
 }
 
+test "an untuned voice's table has a perfect oscillator's control numbers" {
+  with_board(2, () => {
+    var expected: List<u8> = [0x85, 1]
+    for octave in 0..12 { expected.put_be16(u16(6400 + 4800 * octave)) }
+    expect ask("a", [0x05, 1]) == expected
+    expect ask("a", [0x05, 2]) == [0xFE, 2]
+  })
+}
+
 test "frames are answered in order, however they're split" {
   with_board(1, () => {
     status = frame(ask("a", [0x01]))

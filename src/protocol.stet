@@ -1,5 +1,6 @@
 // The frames that PROTOCOL.md describes.
 import ./board { Assignment }
+import ./correction { CorrectionTable }
 import ./pitch { Note, PitchError }
 import ./status { Status, VoiceStatus }
 
@@ -7,18 +8,25 @@ pub const header_size = 2
 pub const max_request_size = 2
 const absent: u8 = 0xFF  // stands for no note, or no voice
 
-pub type Request = get_status | press(Note) | release(Note) | set_pedal(is_down: Bool)
+pub type Request =
+  | get_status
+  | press(Note)
+  | release(Note)
+  | set_pedal(is_down: Bool)
+  | get_table(voice: Size)
 
 pub type Reply =
   | status(Status)
   | pressed(note: Note, assignment: Assignment, pitch_error: PitchError?)
   | released(note: Note, voice: Size?)
   | pedal_set(is_down: Bool)
+  | corrections(voice: Size, corrections: CorrectionTable)
   | refused(Refusal)
   | goodbye(Goodbye)
 
 pub table Refusal | code: u8 {
   no_voice_left   | 1
+  no_such_voice   | 2
 }
 
 pub table Goodbye | code: u8 {
@@ -46,6 +54,7 @@ fn parse_request(body: [u8]) -> Request? {
     [0x02, note] => :press(try Note.of(note))
     [0x03, note] => :release(try Note.of(note))
     [0x04, position] if position <= 1 => :set_pedal(position == 1)
+    [0x05, voice] => :get_table(voice)
     else => none
   }
 }
@@ -63,6 +72,9 @@ fn Reply.body(self) -> List<u8> {
     }
     :released(note, voice) => [0x83, u8(note), optional_byte(voice)]
     :pedal_set(is_down) => [0x84, flag(is_down)]
+    :corrections(voice, corrections) => {
+      [0x85, u8(voice)] + corrections.points.flat_map(control => u16(control).be_bytes())
+    }
     :refused(reason) => [0xFE, reason.code]
     :goodbye(reason) => [0xFF, reason.code]
   }

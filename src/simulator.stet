@@ -30,8 +30,9 @@ pub fn Simulator.warmth(self) -> F64 {
 
 // What a perfect tuner would show for the voice's note, or none if there's nothing to hear.
 pub fn Simulator.pitch_error(self, index: Size) -> PitchError? {
-  note = try @board.voices[index].note()
-  pitch.error(@frequency(index, pitch.ideal_control(note)), note)
+  voice = @board.voices[index]
+  note = try voice.note()
+  pitch.error(@frequency(index, voice.corrections.control(note)), note)
 }
 
 fn Simulator.frequency(self, index: Size, control: Control) -> F64 {

@@ -1,4 +1,5 @@
 // What the board knows about one voice.
+import ./correction { CorrectionTable }
 import ./pitch { Note }
 
 // One connection. Its notes and its pedal are let go when it ends.
@@ -14,6 +15,7 @@ pub data Voice {
   activity: Activity = :silent,
   // Orders the voices by when their activities began. The clock could give two the same time.
   since: Int = 0,
+  corrections: CorrectionTable,
 }
 
 // The note that can be heard, if there is one.
