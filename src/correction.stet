@@ -3,7 +3,7 @@ import ./pitch { Control, Note }
 
 // There's a point at each C, from note 0 to note 132, so that every note lies between two.
 pub const point_count = 12
-const point_spacing = 12
+pub const point_spacing = 12
 
 pub fn point_note(point: Int) -> Int { point * point_spacing }
 
