@@ -1,6 +1,7 @@
 // The board's firmware, which decides what each voice does.
+import ./calibration { Calibration }
 import ./correction { CorrectionTable }
-import ./pitch { Note }
+import ./pitch { Note, PitchError }
 import ./voice { Activity, Caller, Voice }
 
 pub const max_voices = 64
@@ -24,6 +25,32 @@ pub type Board {
   // No note is left sustained once the pedal is up.
   claim @pedal_holder is not none or every voice in @voices { voice.activity is not :sustained(_) }
 
+  // There's one counter, so only one voice is calibrated at a time.
+  claim every i in 0..@voices.size {
+    every j in 0..@voices.size {
+      if i != j and @voices[i].is_calibrating() { not @voices[j].is_calibrating() }
+    }
+  }
+
+  claim every method { @voices.size == old @voices.size }
+
+  // A sounding voice is never taken for calibration.
+  claim every method {
+    every i, was in old @voices {
+      if was.is_sounding() { not @voices[i].is_calibrating() }
+    }
+  }
+
+  // A table only changes when its voice's calibration succeeds.
+  claim every method {
+    every i, was in old @voices {
+      @voices[i].corrections == was.corrections
+        or (was.is_calibrating()
+          and @voices[i].activity is :silent
+          and @voices[i].outcome is :tuned)
+    }
+  }
+
 pub fn Board.new(voice_count: VoiceCount, release_time: Duration) -> Board {
   untuned = Voice { corrections: CorrectionTable.untuned() }
   Board { voices: List.filled(voice_count, untuned), release_time }
@@ -33,8 +60,6 @@ pub fn Board.new(voice_count: VoiceCount, release_time: Duration) -> Board {
 pub data Assignment { voice: Size, stolen: Note? }
 
 pub fn Board.press(edit self, note: Note, caller: Caller) -> Assignment? {
-  claim @voices.size == old @voices.size
-
   // The note is held on the voice that's reported, and no other voice is touched.
   claim if result is some(given) {
     given.voice < @voices.size
@@ -54,6 +79,7 @@ pub fn Board.press(edit self, note: Note, caller: Caller) -> Assignment? {
 
   index = try @voices.find_min_by(voice => (voice.cost_to_take(note), voice.since))
   previous = @voices[index].note()
+  if @voices[index].is_calibrating() { @voices[index].outcome = :interrupted }
   begin(edit @voices[index], :held(note, caller), edit @changes)
   Assignment { voice: index, stolen: if previous == note { none } else { previous } }
 }
@@ -113,6 +139,69 @@ pub fn Board.advance(edit self, uptime: Duration) {
   for edit voice in @voices {
     if voice.activity is :fading(_, ends) and ends <= uptime {
       begin(edit voice, :silent, edit @changes)
+    }
+  }
+}
+
+pub fn Board.request_tuning(edit self, index: Size) {
+  require index < @voices.size
+  claim keeps_playing(old @voices, @voices)
+
+  @voices[index].needs_tuning = true
+}
+
+// Gives the counter, if it's free, to the waiting voice that has been silent longest. So a caller
+// who keeps asking for tuning can't starve the last voices.
+pub fn Board.start_calibration(edit self) {
+  claim keeps_playing(old @voices, @voices)
+
+  // The counter isn't left idle while a silent voice waits for it.
+  claim if (old @voices).any(voice => voice.needs_tuning and voice.activity is :silent) {
+    @voices.any(voice => voice.is_calibrating())
+  }
+
+  if @voices.any(voice => voice.is_calibrating()) { return }
+  index = @voices.find_min_by(voice => (not voice.is_ready_to_tune(), voice.since)) else return
+  if not @voices[index].is_ready_to_tune() { return }
+  begin(edit @voices[index], :calibrating(Calibration()), edit @changes)
+}
+
+// Takes the counter's reading of the voice that's being calibrated.
+pub fn Board.record_reading(edit self, index: Size, reading: PitchError?) {
+  require index < @voices.size and @voices[index].is_calibrating()
+  claim keeps_playing(old @voices, @voices)
+
+  // A finished calibration's table is installed whole. After any other reading, the old one stays.
+  claim if (old @voices)[index].activity is :calibrating(search) {
+    @voices[index].corrections == match search.after(reading) {
+      :finished(found) => found
+      :measuring(_) | :failed(_) => (old @voices)[index].corrections
+    }
+  }
+
+  edit voice = @voices[index]
+  :calibrating(calibration) = voice.activity else panic("the voice is being calibrated")
+  match calibration.after(reading) {
+    :measuring(next) => voice.activity = :calibrating(next)
+    :finished(corrections) => {
+      voice.corrections = corrections
+      voice.outcome = :tuned
+      voice.needs_tuning = false
+      begin(edit voice, :silent, edit @changes)
+    }
+    :failed(reason) => {
+      voice.outcome = :failed(reason)
+      voice.needs_tuning = false
+      begin(edit voice, :silent, edit @changes)
+    }
+  }
+}
+
+// Whatever could be heard before goes on, from the same table.
+spec fn keeps_playing(before: [Voice], after: [Voice]) -> Bool {
+  after.size == before.size and every i, was in before {
+    if was.is_sounding() {
+      after[i].activity == was.activity and after[i].corrections == was.corrections
     }
   }
 }

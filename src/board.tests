@@ -88,3 +88,68 @@ test "another caller's pedal sustains the notes of one who leaves" {
   board.leave(ann)
   expect board.voices[0].activity == :sustained(60)
 }
+
+fn Board.calibrating(self) -> Int? { @voices.find_where(voice => voice.is_calibrating()) }
+
+fn Board.tune_all(edit self) {
+  for index in 0..@voices.size { @request_tuning(index) }
+  @start_calibration()
+}
+
+// Reads a voice as ten cents sharp, and then as in tune until just one more reading is needed.
+fn Board.almost_calibrate(edit self, index: Size) {
+  @record_reading(index, 1000)
+  for _ in 0..23 { @record_reading(index, 0) }
+}
+
+test "held, sustained and fading voices wait for tuning until they're silent" {
+  var board = playing(3, [60, 64, 67])
+  _ = board.release(67)
+  board.press_pedal(ann)
+  _ = board.release(64)
+  board.tune_all()
+  expect board.calibrating() is none
+  board.advance(1s)
+  board.start_calibration()
+  expect board.calibrating() == 2
+}
+
+test "a table is replaced at a calibration's last reading" {
+  var board = playing(1, [])
+  board.tune_all()
+  board.almost_calibrate(0)
+  expect board.voices[0].corrections == CorrectionTable.untuned()
+  board.record_reading(0, 0)
+  expect board.voices[0].corrections.control(60) == pitch.ideal_control(60) - 40
+  expect board.voices[0].outcome is :tuned and not board.voices[0].needs_tuning
+}
+
+test "a calibration that fails at its last reading keeps the old table" {
+  var board = playing(1, [])
+  board.tune_all()
+  board.almost_calibrate(0)
+  board.record_reading(0, none)
+  expect board.voices[0].outcome is :failed(:no_signal)
+  expect board.voices[0].corrections == CorrectionTable.untuned()
+}
+
+test "a note interrupts a calibration only to avoid cutting off another note" {
+  var board = playing(3, [60])
+  _ = board.release(60)
+  board.tune_all()
+  board.almost_calibrate(1)
+  expect board.press(64, ann) == Assignment { voice: 2, stolen: none }
+  expect board.press(67, ann) == Assignment { voice: 1, stolen: none }
+  expect board.voices[1].outcome is :interrupted and board.voices[1].needs_tuning
+  expect board.voices[1].corrections == CorrectionTable.untuned()
+}
+
+test "repeated requests don't starve the last voice" {
+  var board = playing(3, [])
+  for turn in 0..6 {
+    board.tune_all()
+    expect board.calibrating() == turn % 3
+    board.almost_calibrate(turn % 3)
+    board.record_reading(turn % 3, 0)
+  }
+}

@@ -8,6 +8,7 @@ pub table VoiceState | code: u8 {
   held               | 1
   fading             | 2
   sustained          | 3
+  calibrating        | 4
 }
 
 pub data VoiceStatus { state: VoiceState, note: Note?, pitch_error: PitchError? }
@@ -34,8 +35,9 @@ fn voice_status(simulator: Simulator, index: Size) -> VoiceStatus {
 }
 
 table state_of(activity: Activity) -> VoiceState {
-  :silent       => :silent
-  :held(_, _)   => :held
-  :fading(_, _) => :fading
-  :sustained(_) => :sustained
+  :silent         => :silent
+  :held(_, _)     => :held
+  :fading(_, _)   => :fading
+  :sustained(_)   => :sustained
+  :calibrating(_) => :calibrating
 }

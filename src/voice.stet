@@ -1,4 +1,5 @@
 // What the board knows about one voice.
+import ./calibration { Calibration, Failure }
 import ./correction { CorrectionTable }
 import ./pitch { Note }
 
@@ -10,19 +11,25 @@ pub type Activity =
   | held(note: Note, holder: Caller)
   | sustained(note: Note)               // released, and kept by the pedal
   | fading(note: Note, ends: Duration)  // released, and heard until the board's uptime is `ends`
+  | calibrating(Calibration)
+
+// How a voice's latest calibration ended.
+pub type Outcome = untried | tuned | interrupted | failed(Failure)
 
 pub data Voice {
   activity: Activity = :silent,
   // Orders the voices by when their activities began. The clock could give two the same time.
   since: Int = 0,
   corrections: CorrectionTable,
+  needs_tuning: Bool = false,
+  outcome: Outcome = :untried,
 }
 
 // The note that can be heard, if there is one.
 pub fn Voice.note(self) -> Note? {
   match @activity {
     :held(note, _) | :sustained(note) | :fading(note, _) => note
-    :silent => none
+    :silent | :calibrating(_) => none
   }
 }
 
@@ -30,13 +37,18 @@ pub fn Voice.is_sounding(self) -> Bool { @note() is not none }
 
 pub fn Voice.is_holding(self, note: Note) -> Bool { @activity is :held(held, _) and held == note }
 
+pub fn Voice.is_calibrating(self) -> Bool { @activity is :calibrating(_) }
+
+pub fn Voice.is_ready_to_tune(self) -> Bool { @needs_tuning and @activity is :silent }
+
 // Ranks the harm done by playing `note` on this voice. A new note goes where it's least.
 pub fn Voice.cost_to_take(self, note: Note) -> Int {
   if @note() == note { return 0 }
   match @activity {
     :silent => 1
-    :fading(_, _) => 2
-    :sustained(_) => 3
-    :held(_, _) => 4
+    :calibrating(_) => 2
+    :fading(_, _) => 3
+    :sustained(_) => 4
+    :held(_, _) => 5
   }
 }
