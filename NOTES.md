@@ -32,3 +32,5 @@
 - The pedal doesn't catch a note that's already fading.
 - Any caller can release any note or lift the pedal. Each belongs to the caller that pressed it
   last, and is let go when that caller's connection ends.
+- Of the voices that need tuning, the one that has been silent longest goes first. Asking again for
+  a voice that's waiting or being calibrated changes nothing.

@@ -18,6 +18,8 @@ Every request gets one reply, in order. You can send more requests without waiti
 | 03 | RELEASE | note | RELEASED |
 | 04 | SET_PEDAL | 0 up, 1 down | PEDAL_SET |
 | 05 | GET_TABLE | voice | TABLE, or REFUSED 2 |
+| 06 | TUNE_ALL | | TUNING |
+| 07 | TUNE_VOICE | voice | TUNING, or REFUSED 2 |
 
 ## Replies
 
@@ -28,11 +30,15 @@ Every request gets one reply, in order. You can send more requests without waiti
 | 83 | RELEASED | note, and its voice, or FF if it wasn't held on one |
 | 84 | PEDAL_SET | 0 up, 1 down |
 | 85 | TABLE | voice, and the two-byte control numbers for notes 0, 12, … 132 |
+| 86 | TUNING | how many voices now need tuning |
 | FE | REFUSED | 1 no voice left, 2 no such voice. A refused request changes nothing |
 | FF | GOODBYE | 1 malformed request, 2 server full, 3 shutting down, 4 frame took over 10 s |
 
 A note's control number is interpolated from its voice's table. A perfect oscillator would need
 6400 + 400 × note, and that's what an untuned table holds.
+
+TUNING comes at once. The voices are then calibrated one at a time, in under two seconds each, and a
+sounding voice waits until it's silent. Tuning is over when no voice record says that it's needed.
 
 The server closes the connection after GOODBYE. A request is malformed if its kind is unknown, its
 size is wrong, or a field is outside the range given here. A caller may stay silent between frames
@@ -42,6 +48,8 @@ for as long as it likes.
 
 | Bytes | Field | Values |
 |-|-|-|
-| 1 | state | 0 silent, 1 held, 2 fading, 3 sustained by the pedal |
+| 1 | state | 0 silent, 1 held, 2 fading, 3 sustained by the pedal, 4 calibrating |
 | 1 | note | FF if it has none |
 | 4 | pitch error | |
+| 1 | needs tuning | 1 from a request until its calibration is over, or else 0 |
+| 1 | last calibration | 0 none yet, 1 tuned, 2 interrupted by a note, 3 no signal, 4 out of range, 5 unsteady |

@@ -20,10 +20,10 @@ fn ask(connection: Str, request: [u8]) -> List<u8> {
   reply[2..]
 }
 
-type VoiceState = silent | held | fading | sustained  // in the order of their codes
+type VoiceState = silent | held | fading | sustained | calibrating  // in the order of their codes
 
 // The voice records of a STATUS.
-fn records(status: [u8]) -> List<List<u8>> { status[4..].chunks(6).map(record => copy record) }
+fn records(status: [u8]) -> List<List<u8>> { status[4..].chunks(8).map(record => copy record) }
 
 fn states() -> List<VoiceState> {
   records(ask("observer", [0x01])).map(record => VoiceState.all[record[0]])
@@ -33,7 +33,7 @@ fn signed_at(bytes: [u8], at: Int) -> Int { i32.wrap(bytes.be32(at) else panic("
 
 test "a new board is cold and silent" {
   with_board(1, () => {
-    expect ask("a", [0x01]) == [0x81, 0, 0, 1, 0, 0xFF, 0x80, 0, 0, 0]
+    expect ask("a", [0x01]) == [0x81, 0, 0, 1, 0, 0xFF, 0x80, 0, 0, 0, 0, 0]
   })
 }
 
@@ -102,6 +102,41 @@ test "an untuned voice's table has a perfect oscillator's control numbers" {
     for octave in 0..12 { expected.put_be16(u16(6400 + 4800 * octave)) }
     expect ask("a", [0x05, 1]) == expected
     expect ask("a", [0x05, 2]) == [0xFE, 2]
+  })
+}
+
+test "silent voices are tuned while a note plays, and its voice is tuned after it ends" {
+  with_board(2, () => {
+    expect signed_at(ask("a", [0x02, 120]), 4).abs() > 300
+    untuned = ask("a", [0x05, 0])
+    expect ask("b", [0x06]) == [0x86, 2]
+    expect states() == [:held, :calibrating]
+    wait(5s)
+    expect records(ask("b", [0x01])).map(record => (record[6], record[7])) == [(1, 0), (0, 1)]
+    expect ask("a", [0x05, 0]) == untuned
+
+    _ = ask("a", [0x03, 120])
+    wait(3s)
+    expect ask("a", [0x05, 0]) != untuned
+    expect signed_at(ask("a", [0x02, 119]), 4).abs() <= 300
+    expect signed_at(ask("a", [0x02, 120]), 4).abs() <= 300
+  })
+}
+
+test "one voice can be tuned by itself" {
+  with_board(2, () => {
+    expect ask("a", [0x07, 2]) == [0xFE, 2]
+    expect ask("a", [0x07, 1]) == [0x86, 1]
+    expect states() == [:silent, :calibrating]
+  })
+}
+
+test "notes that race with a request for tuning all get a voice" {
+  with_board(2, () => {
+    requests: List<List<u8>> = [[0x02, 60], [0x06], [0x02, 64]]
+    replies = simulate(only: [], () => tasks.map_index(3, i => ask("caller-{i}", requests[i])))
+    expect replies[0][3] == 0xFF and replies[1] == [0x86, 2] and replies[2][3] == 0xFF
+    expect states() == [:held, :held]
   })
 }
 

@@ -3,6 +3,7 @@ import ./board { Assignment }
 import ./correction { CorrectionTable }
 import ./pitch { Note, PitchError }
 import ./status { Status, VoiceStatus }
+import ./voice { Outcome }
 
 pub const header_size = 2
 pub const max_request_size = 2
@@ -14,6 +15,8 @@ pub type Request =
   | release(Note)
   | set_pedal(is_down: Bool)
   | get_table(voice: Size)
+  | tune_all
+  | tune_voice(voice: Size)
 
 pub type Reply =
   | status(Status)
@@ -21,6 +24,7 @@ pub type Reply =
   | released(note: Note, voice: Size?)
   | pedal_set(is_down: Bool)
   | corrections(voice: Size, corrections: CorrectionTable)
+  | tuning(waiting: Size)
   | refused(Refusal)
   | goodbye(Goodbye)
 
@@ -55,6 +59,8 @@ fn parse_request(body: [u8]) -> Request? {
     [0x03, note] => :release(try Note.of(note))
     [0x04, position] if position <= 1 => :set_pedal(position == 1)
     [0x05, voice] => :get_table(voice)
+    [0x06] => :tune_all
+    [0x07, voice] => :tune_voice(voice)
     else => none
   }
 }
@@ -75,6 +81,7 @@ fn Reply.body(self) -> List<u8> {
     :corrections(voice, corrections) => {
       [0x85, u8(voice)] + corrections.points.flat_map(control => u16(control).be_bytes())
     }
+    :tuning(waiting) => [0x86, u8(waiting)]
     :refused(reason) => [0xFE, reason.code]
     :goodbye(reason) => [0xFF, reason.code]
   }
@@ -86,7 +93,18 @@ fn status_bytes(status: Status) -> List<u8> {
 }
 
 fn voice_bytes(voice: VoiceStatus) -> List<u8> {
-  [voice.state.code, optional_byte(voice.note)] + error_bytes(voice.pitch_error)
+  [voice.state.code, optional_byte(voice.note)]
+    + error_bytes(voice.pitch_error)
+    + [flag(voice.needs_tuning), outcome_code(voice.outcome)]
+}
+
+table outcome_code(outcome: Outcome) -> u8 {
+  :untried               => 0
+  :tuned                 => 1
+  :interrupted           => 2
+  :failed(:no_signal)    => 3
+  :failed(:out_of_range) => 4
+  :failed(:unsteady)     => 5
 }
 
 fn error_bytes(error: PitchError?) -> List<u8> {

@@ -1,6 +1,7 @@
 // The whole circuit board: the firmware, wired to simulated analog parts.
 import random
 import ./board { Board, VoiceCount }
+import ./counter
 import ./oscillator { Oscillator }
 import ./pitch { Control, PitchError }
 
@@ -9,7 +10,15 @@ pub type WarmUpTime = Duration where it > 0s, "has to be more than 0s"
 
 pub data Design { voices: VoiceCount, seed: Int, release: ReleaseTime, warm_up: WarmUpTime }
 
-pub type Simulator { pub board: Board, oscillators: List<Oscillator>, warm_up: WarmUpTime }
+// What the counter is busy with. The firmware gets the reading when the uptime reaches `ends`.
+data Measurement { voice: Size, reading: PitchError?, ends: Duration }
+
+pub type Simulator {
+  pub readonly board: Board,
+  oscillators: List<Oscillator>,
+  warm_up: WarmUpTime,
+  measurement: Measurement? = none,
+}
 
 pub fn Simulator.new(design: Design) -> Simulator {
   var rng = random.new(design.seed)
@@ -20,8 +29,48 @@ pub fn Simulator.new(design: Design) -> Simulator {
   }
 }
 
-// Lets time pass until the board has been on for `uptime`.
-pub fn Simulator.advance(edit self, uptime: Duration) { @board.advance(uptime) }
+// Has the firmware do something now. That may start a calibration, or interrupt one.
+pub fn Simulator.operate<R: Owned>(edit self, action: fn(edit Board) -> R) -> R {
+  answer = action(edit @board)
+  @connect_counter()
+  answer
+}
+
+// The uptime at which something next happens by itself.
+pub fn Simulator.next_event(self) -> Duration? {
+  [@board.next_fade_end(), @measurement?.ends].filter_map(time => time).min()
+}
+
+// Lets time pass until the board has been on for `uptime`. Each event happens at its own time, so
+// the result doesn't depend on how often this is called.
+pub fn Simulator.advance(edit self, uptime: Duration) {
+  while @next_event() is some(due) and due <= uptime {
+    @board.advance(due)
+    if @measurement is some(measurement) and measurement.ends == due {
+      @board.record_reading(measurement.voice, measurement.reading)
+      @measurement = none
+    }
+
+    @connect_counter()
+  }
+
+  @board.advance(uptime)
+}
+
+// Keeps the counter on the voice that's being calibrated, and drops an interrupted measurement.
+fn Simulator.connect_counter(edit self) {
+  @board.start_calibration()
+  for index, voice in @board.voices {
+    :calibrating(calibration) = voice.activity else continue
+    if @measurement?.voice == index { return }
+    reading = counter.measure(@frequency(index, calibration.control), calibration.note())
+    ends = @board.uptime + reading.takes
+    @measurement = Measurement { voice: index, reading: reading.error, ends }
+    return
+  }
+
+  @measurement = none
+}
 
 // From 0 at power-on toward 1.
 pub fn Simulator.warmth(self) -> F64 {

@@ -8,7 +8,7 @@ fn powered_on(voices: VoiceCount, seed: Int) -> Simulator {
 }
 
 fn Simulator.play(edit self, note: Note) -> PitchError {
-  given = @board.press(note, ann) else panic("no voice is left")
+  given = @operate((edit board) => board.press(note, ann)) else panic("no voice is left")
   @pitch_error(given.voice) else panic("the voice is dead")
 }
 
@@ -29,4 +29,62 @@ test "the seed decides the oscillators" {
   })
 
   expect errors[0] == errors[1] and errors[0] != errors[2]
+}
+
+fn Simulator.tune(edit self, index: Size) { @operate((edit board) => board.request_tuning(index)) }
+
+fn Simulator.wait(edit self, time: Duration) { @advance(@board.uptime + time) }
+
+// Plays every note on a copy of a board with one voice.
+fn Simulator.worst_error(self) -> PitchError {
+  var played = copy self, worst = 0
+  for note in 0..128 { worst = max(worst, played.play(note).abs()) }
+  worst
+}
+
+test "within two seconds, tuning puts every note within three cents" (seed: Int, minutes: u8) {
+  var simulator = powered_on(1, seed)
+  simulator.wait(1m * minutes)
+  simulator.tune(0)
+  simulator.wait(2s)
+  expect simulator.board.voices[0].outcome is :tuned
+  expect simulator.worst_error() <= 3 * cent
+}
+
+test "a voice that was tuned cold needs tuning again when it's warm" (seed: Int) {
+  var simulator = powered_on(1, seed)
+  simulator.tune(0)
+  simulator.wait(1h)
+  expect simulator.worst_error() > 3 * cent
+  simulator.tune(0)
+  simulator.wait(2s)
+  expect simulator.worst_error() <= 3 * cent
+}
+
+test "an interrupted calibration starts again once its note has ended" {
+  var simulator = powered_on(2, 1)
+  _ = simulator.play(60)
+  simulator.tune(0)
+  simulator.tune(1)
+  simulator.wait(300ms)
+  _ = simulator.play(64)
+  simulator.wait(10s)
+  expect simulator.board.voices.map(voice => voice.outcome) == [:untried, :interrupted]
+  expect simulator.next_event() is none
+
+  simulator.operate((edit board) => board.leave(ann))
+  simulator.wait(5s)
+  expect simulator.board.voices.map(voice => voice.outcome) == [:tuned, :tuned]
+}
+
+test "time has the same effect in one step as in many" (steps: List<u8>) {
+  var stepped = powered_on(3, 1)
+  _ = stepped.play(60)
+  for index in 0..3 { stepped.tune(index) }
+  stepped.operate((edit board) => board.leave(ann))
+
+  var jumped = copy stepped
+  for step in steps { stepped.wait(7ms * step) }
+  jumped.advance(stepped.board.uptime)
+  expect jumped == stepped
 }

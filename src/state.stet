@@ -31,4 +31,6 @@ pub fn join() -> Session {
   Session { caller: Caller { id } }
 }
 
-fn leave(caller: Caller) { change((edit simulator) => simulator.board.leave(caller)) }
+fn leave(caller: Caller) {
+  change((edit simulator) => simulator.operate((edit board) => board.leave(caller)))
+}

@@ -1,7 +1,7 @@
 // What callers can see of the board.
 import ./pitch { Note, PitchError }
 import ./simulator { Simulator }
-import ./voice { Activity }
+import ./voice { Activity, Outcome }
 
 pub table VoiceState | code: u8 {
   silent             | 0
@@ -11,7 +11,13 @@ pub table VoiceState | code: u8 {
   calibrating        | 4
 }
 
-pub data VoiceStatus { state: VoiceState, note: Note?, pitch_error: PitchError? }
+pub data VoiceStatus {
+  state: VoiceState,
+  note: Note?,
+  pitch_error: PitchError?,
+  needs_tuning: Bool,
+  outcome: Outcome,
+}
 
 pub type Percent = Int where 0 <= it <= 100
 
@@ -31,6 +37,8 @@ fn voice_status(simulator: Simulator, index: Size) -> VoiceStatus {
     state: state_of(voice.activity),
     note: voice.note(),
     pitch_error: simulator.pitch_error(index),
+    needs_tuning: voice.needs_tuning,
+    outcome: voice.outcome,
   }
 }
 
