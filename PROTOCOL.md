@@ -19,7 +19,7 @@ Every request gets one reply, in order. You can send more requests without waiti
 | 04 | SET_PEDAL | 0 up, 1 down | PEDAL_SET |
 | 05 | GET_TABLE | voice | TABLE, or REFUSED 2 |
 | 06 | TUNE_ALL | | TUNING |
-| 07 | TUNE_VOICE | voice | TUNING, or REFUSED 2 |
+| 07 | TUNE_VOICE | voice | TUNING, or REFUSED 2 or 3 |
 
 ## Replies
 
@@ -31,7 +31,7 @@ Every request gets one reply, in order. You can send more requests without waiti
 | 84 | PEDAL_SET | 0 up, 1 down |
 | 85 | TABLE | voice, and the two-byte control numbers for notes 0, 12, … 132 |
 | 86 | TUNING | how many voices now need tuning |
-| FE | REFUSED | 1 no voice left, 2 no such voice. A refused request changes nothing |
+| FE | REFUSED | 1 every voice is retired, 2 no such voice, 3 that voice is retired. A refused request changes nothing |
 | FF | GOODBYE | 1 malformed request, 2 server full, 3 shutting down, 4 frame took over 10 s |
 
 A note's control number is interpolated from its voice's table. A perfect oscillator would need
@@ -39,6 +39,7 @@ A note's control number is interpolated from its voice's table. A perfect oscill
 
 TUNING comes at once. The voices are then calibrated one at a time, in under two seconds each, and a
 sounding voice waits until it's silent. Tuning is over when no voice record says that it's needed.
+A calibration that fails or is interrupted is tried again, and a third failure retires the voice.
 
 The server closes the connection after GOODBYE. A request is malformed if its kind is unknown, its
 size is wrong, or a field is outside the range given here. A caller may stay silent between frames
@@ -48,8 +49,9 @@ for as long as it likes.
 
 | Bytes | Field | Values |
 |-|-|-|
-| 1 | state | 0 silent, 1 held, 2 fading, 3 sustained by the pedal, 4 calibrating |
+| 1 | state | 0 silent, 1 held, 2 fading, 3 sustained by the pedal, 4 calibrating, 5 retired |
 | 1 | note | FF if it has none |
 | 4 | pitch error | |
 | 1 | needs tuning | 1 from a request until its calibration is over, or else 0 |
 | 1 | last calibration | 0 none yet, 1 tuned, 2 interrupted by a note, 3 no signal, 4 out of range, 5 unsteady |
+| 1 | failures | how many calibrations have failed since one last succeeded |

@@ -5,6 +5,7 @@ import ./pitch { Note, PitchError }
 import ./voice { Activity, Caller, Voice }
 
 pub const max_voices = 64
+const failures_to_retire = 3
 
 pub type VoiceCount = Int where 1 <= it <= max_voices
 
@@ -51,6 +52,18 @@ pub type Board {
     }
   }
 
+  // A voice is only retired by its third failed calibration, and then stays retired.
+  claim every method {
+    every i, was in old @voices {
+      @voices[i].is_retired()
+        == (was.is_retired()
+          or (was.is_calibrating() and was.failures >= 2 and @voices[i].failures > was.failures))
+    }
+  }
+
+  // Nobody waits for a retired voice to be tuned.
+  claim every voice in @voices { not (voice.is_retired() and voice.needs_tuning) }
+
 pub fn Board.new(voice_count: VoiceCount, release_time: Duration) -> Board {
   untuned = Voice { corrections: CorrectionTable.untuned() }
   Board { voices: List.filled(voice_count, untuned), release_time }
@@ -60,6 +73,8 @@ pub fn Board.new(voice_count: VoiceCount, release_time: Duration) -> Board {
 pub data Assignment { voice: Size, stolen: Note? }
 
 pub fn Board.press(edit self, note: Note, caller: Caller) -> Assignment? {
+  claim (result is none) == (old @voices).all(voice => voice.is_retired())
+
   // The note is held on the voice that's reported, and no other voice is touched.
   claim if result is some(given) {
     given.voice < @voices.size
@@ -69,15 +84,17 @@ pub fn Board.press(edit self, note: Note, caller: Caller) -> Assignment? {
 
   // Another held note is only cut off if there's no silent or released voice.
   claim if result is some(given) and (old @voices)[given.voice].activity is :held(other, _) {
-    other == note or every voice in old @voices { voice.activity is :held(_, _) }
+    other == note or every voice in old @voices { voice.activity is :held(_, _) | :retired }
   }
 
   // No note at all is cut off while there's a silent voice.
   claim if result is some(given) and (old @voices)[given.voice].note() is some(other) {
-    other == note or every voice in old @voices { voice.is_sounding() }
+    other == note or every voice in old @voices { voice.is_sounding() or voice.is_retired() }
   }
 
   index = try @voices.find_min_by(voice => (voice.cost_to_take(note), voice.since))
+  if @voices[index].is_retired() { return none }
+
   previous = @voices[index].note()
   if @voices[index].is_calibrating() { @voices[index].outcome = :interrupted }
   begin(edit @voices[index], :held(note, caller), edit @changes)
@@ -143,11 +160,12 @@ pub fn Board.advance(edit self, uptime: Duration) {
   }
 }
 
+// This does nothing to a retired voice.
 pub fn Board.request_tuning(edit self, index: Size) {
   require index < @voices.size
   claim keeps_playing(old @voices, @voices)
 
-  @voices[index].needs_tuning = true
+  @voices[index].needs_tuning = not @voices[index].is_retired()
 }
 
 // Gives the counter, if it's free, to the waiting voice that has been silent longest. So a caller
@@ -186,13 +204,16 @@ pub fn Board.record_reading(edit self, index: Size, reading: PitchError?) {
     :finished(corrections) => {
       voice.corrections = corrections
       voice.outcome = :tuned
+      voice.failures = 0
       voice.needs_tuning = false
       begin(edit voice, :silent, edit @changes)
     }
     :failed(reason) => {
       voice.outcome = :failed(reason)
-      voice.needs_tuning = false
-      begin(edit voice, :silent, edit @changes)
+      voice.failures += 1
+      is_hopeless = voice.failures >= failures_to_retire
+      voice.needs_tuning = not is_hopeless
+      begin(edit voice, if is_hopeless { :retired } else { :silent }, edit @changes)
     }
   }
 }

@@ -153,3 +153,37 @@ test "repeated requests don't starve the last voice" {
     board.record_reading(turn % 3, 0)
   }
 }
+
+fn Board.fail_calibrations(edit self, index: Size, times: Int) {
+  @request_tuning(index)
+  for _ in 0..times {
+    @start_calibration()
+    @record_reading(index, none)
+  }
+}
+
+test "a failed calibration is retried, and the third failure retires the voice" {
+  var board = playing(2, [])
+  board.fail_calibrations(0, 3)
+  expect board.voices[0].is_retired()
+  expect board.press(60, ann) == Assignment { voice: 1, stolen: none }
+  expect board.press(64, ann) == Assignment { voice: 1, stolen: 60 }
+  board.tune_all()
+  expect board.calibrating() is none
+}
+
+test "a success clears earlier failures, and an interruption isn't one" {
+  var board = playing(1, [])
+  board.fail_calibrations(0, 2)
+  board.start_calibration()
+  _ = board.press(60, ann)
+  board.leave(ann)
+  board.advance(1s)
+  expect board.voices[0].failures == 2
+
+  board.start_calibration()
+  board.almost_calibrate(0)
+  board.record_reading(0, 0)
+  board.fail_calibrations(0, 2)
+  expect not board.voices[0].is_retired()
+}

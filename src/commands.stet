@@ -37,6 +37,7 @@ fn tune_all(edit board: Board) -> Reply {
 
 fn tune_voice(edit board: Board, index: Size) -> Reply {
   if index >= board.voices.size { return :refused(:no_such_voice) }
+  if board.voices[index].is_retired() { return :refused(:voice_retired) }
   board.request_tuning(index)
   tuning_reply(board)
 }

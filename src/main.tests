@@ -20,10 +20,11 @@ fn ask(connection: Str, request: [u8]) -> List<u8> {
   reply[2..]
 }
 
-type VoiceState = silent | held | fading | sustained | calibrating  // in the order of their codes
+// These are in the order of their codes.
+type VoiceState = silent | held | fading | sustained | calibrating | retired
 
 // The voice records of a STATUS.
-fn records(status: [u8]) -> List<List<u8>> { status[4..].chunks(8).map(record => copy record) }
+fn records(status: [u8]) -> List<List<u8>> { status[4..].chunks(9).map(record => copy record) }
 
 fn states() -> List<VoiceState> {
   records(ask("observer", [0x01])).map(record => VoiceState.all[record[0]])
@@ -33,7 +34,7 @@ fn signed_at(bytes: [u8], at: Int) -> Int { i32.wrap(bytes.be32(at) else panic("
 
 test "a new board is cold and silent" {
   with_board(1, () => {
-    expect ask("a", [0x01]) == [0x81, 0, 0, 1, 0, 0xFF, 0x80, 0, 0, 0, 0, 0]
+    expect ask("a", [0x01]) == [0x81, 0, 0, 1, 0, 0xFF, 0x80, 0, 0, 0, 0, 0, 0]
   })
 }
 

@@ -31,6 +31,7 @@ pub type Reply =
 pub table Refusal | code: u8 {
   no_voice_left   | 1
   no_such_voice   | 2
+  voice_retired   | 3
 }
 
 pub table Goodbye | code: u8 {
@@ -95,7 +96,7 @@ fn status_bytes(status: Status) -> List<u8> {
 fn voice_bytes(voice: VoiceStatus) -> List<u8> {
   [voice.state.code, optional_byte(voice.note)]
     + error_bytes(voice.pitch_error)
-    + [flag(voice.needs_tuning), outcome_code(voice.outcome)]
+    + [flag(voice.needs_tuning), outcome_code(voice.outcome), u8(voice.failures)]
 }
 
 table outcome_code(outcome: Outcome) -> u8 {

@@ -88,3 +88,10 @@ test "time has the same effect in one step as in many" (steps: List<u8>) {
   jumped.advance(stepped.board.uptime)
   expect jumped == stepped
 }
+
+test "a healthy voice gets tuned, however fast the board warms up" (seed: Int, tenths: u8) {
+  var simulator = Simulator(Design { voices: 1, seed, release: 1s, warm_up: 1ms + 100ms * tenths })
+  simulator.tune(0)
+  simulator.wait(1m)
+  expect simulator.board.voices[0].outcome is :tuned
+}

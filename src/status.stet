@@ -9,6 +9,7 @@ pub table VoiceState | code: u8 {
   fading             | 2
   sustained          | 3
   calibrating        | 4
+  retired            | 5
 }
 
 pub data VoiceStatus {
@@ -17,6 +18,7 @@ pub data VoiceStatus {
   pitch_error: PitchError?,
   needs_tuning: Bool,
   outcome: Outcome,
+  failures: Size,
 }
 
 pub type Percent = Int where 0 <= it <= 100
@@ -39,6 +41,7 @@ fn voice_status(simulator: Simulator, index: Size) -> VoiceStatus {
     pitch_error: simulator.pitch_error(index),
     needs_tuning: voice.needs_tuning,
     outcome: voice.outcome,
+    failures: voice.failures,
   }
 }
 
@@ -48,4 +51,5 @@ table state_of(activity: Activity) -> VoiceState {
   :fading(_, _)   => :fading
   :sustained(_)   => :sustained
   :calibrating(_) => :calibrating
+  :retired        => :retired
 }

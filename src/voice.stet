@@ -12,6 +12,7 @@ pub type Activity =
   | sustained(note: Note)               // released, and kept by the pedal
   | fading(note: Note, ends: Duration)  // released, and heard until the board's uptime is `ends`
   | calibrating(Calibration)
+  | retired
 
 // How a voice's latest calibration ended.
 pub type Outcome = untried | tuned | interrupted | failed(Failure)
@@ -23,13 +24,14 @@ pub data Voice {
   corrections: CorrectionTable,
   needs_tuning: Bool = false,
   outcome: Outcome = :untried,
+  failures: Size = 0,  // calibrations that have failed since one last succeeded
 }
 
 // The note that can be heard, if there is one.
 pub fn Voice.note(self) -> Note? {
   match @activity {
     :held(note, _) | :sustained(note) | :fading(note, _) => note
-    :silent | :calibrating(_) => none
+    :silent | :calibrating(_) | :retired => none
   }
 }
 
@@ -38,6 +40,8 @@ pub fn Voice.is_sounding(self) -> Bool { @note() is not none }
 pub fn Voice.is_holding(self, note: Note) -> Bool { @activity is :held(held, _) and held == note }
 
 pub fn Voice.is_calibrating(self) -> Bool { @activity is :calibrating(_) }
+
+pub fn Voice.is_retired(self) -> Bool { @activity is :retired }
 
 pub fn Voice.is_ready_to_tune(self) -> Bool { @needs_tuning and @activity is :silent }
 
@@ -50,5 +54,6 @@ pub fn Voice.cost_to_take(self, note: Note) -> Int {
     :fading(_, _) => 3
     :sustained(_) => 4
     :held(_, _) => 5
+    :retired => 6
   }
 }
