@@ -34,3 +34,6 @@
   last, and is let go when that caller's connection ends.
 - Of the voices that need tuning, the one that has been silent longest goes first. Asking again for
   a voice that's waiting or being calibrated changes nothing.
+- A voice takes notes until it's retired, even if it has failed a calibration.
+- An untuned oscillator is up to 40 cents out at middle C and 1% out in scale, and goes flat at the
+  top. Warming up takes middle C 5 to 25 cents sharp, and moves the scale by up to 0.2%.

@@ -20,6 +20,10 @@ Every request gets one reply, in order. You can send more requests without waiti
 | 05 | GET_TABLE | voice | TABLE, or REFUSED 2 |
 | 06 | TUNE_ALL | | TUNING |
 | 07 | TUNE_VOICE | voice | TUNING, or REFUSED 2 or 3 |
+| 08 | SET_CONDITION | voice, condition (see the voice record) | CONDITION_SET, or REFUSED 2 |
+
+SET_CONDITION breaks or repairs a simulated oscillator, so that you can see how your editor copes.
+The board only finds out when it next calibrates that voice. A repair doesn't undo a retirement.
 
 ## Replies
 
@@ -31,6 +35,7 @@ Every request gets one reply, in order. You can send more requests without waiti
 | 84 | PEDAL_SET | 0 up, 1 down |
 | 85 | TABLE | voice, and the two-byte control numbers for notes 0, 12, … 132 |
 | 86 | TUNING | how many voices now need tuning |
+| 88 | CONDITION_SET | voice, condition |
 | FE | REFUSED | 1 every voice is retired, 2 no such voice, 3 that voice is retired. A refused request changes nothing |
 | FF | GOODBYE | 1 malformed request, 2 server full, 3 shutting down, 4 frame took over 10 s |
 
@@ -55,3 +60,4 @@ for as long as it likes.
 | 1 | needs tuning | 1 from a request until its calibration is over, or else 0 |
 | 1 | last calibration | 0 none yet, 1 tuned, 2 interrupted by a note, 3 no signal, 4 out of range, 5 unsteady |
 | 1 | failures | how many calibrations have failed since one last succeeded |
+| 1 | condition | 0 healthy, 1 dead, 2 stuck near middle C, 3 unstable by half a semitone |

@@ -27,6 +27,11 @@ pub fn run(edit simulator: Simulator, caller: Caller, request: Request) -> Reply
     }
     :tune_all => simulator.operate(tune_all)
     :tune_voice(index) => simulator.operate((edit board) => tune_voice(edit board, index))
+    :set_condition(index, condition) => {
+      if index >= simulator.board.voices.size { return :refused(:no_such_voice) }
+      simulator.set_condition(index, condition)
+      :condition_set(index, condition)
+    }
   }
 }
 

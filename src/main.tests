@@ -24,7 +24,7 @@ fn ask(connection: Str, request: [u8]) -> List<u8> {
 type VoiceState = silent | held | fading | sustained | calibrating | retired
 
 // The voice records of a STATUS.
-fn records(status: [u8]) -> List<List<u8>> { status[4..].chunks(9).map(record => copy record) }
+fn records(status: [u8]) -> List<List<u8>> { status[4..].chunks(10).map(record => copy record) }
 
 fn states() -> List<VoiceState> {
   records(ask("observer", [0x01])).map(record => VoiceState.all[record[0]])
@@ -34,7 +34,7 @@ fn signed_at(bytes: [u8], at: Int) -> Int { i32.wrap(bytes.be32(at) else panic("
 
 test "a new board is cold and silent" {
   with_board(1, () => {
-    expect ask("a", [0x01]) == [0x81, 0, 0, 1, 0, 0xFF, 0x80, 0, 0, 0, 0, 0, 0]
+    expect ask("a", [0x01]) == [0x81, 0, 0, 1, 0, 0xFF, 0x80, 0, 0, 0, 0, 0, 0, 0]
   })
 }
 
@@ -141,6 +141,29 @@ test "notes that race with a request for tuning all get a voice" {
   })
 }
 
+test "a dead oscillator's note has no pitch" {
+  with_board(1, () => {
+    expect ask("a", [0x08, 1, 1]) == [0xFE, 2]
+    expect ask("a", [0x08, 0, 1]) == [0x88, 0, 1]
+    expect ask("a", [0x02, 60]) == [0x82, 60, 0, 0xFF, 0x80, 0, 0, 0]
+  })
+}
+
+test "the status says why a voice was retired, and a board with none left refuses notes" {
+  with_board(1, () => {
+    condition: u8 = each(1, 2, 3)
+    _ = ask("a", [0x08, 0, condition])
+    _ = ask("a", [0x06])
+    wait(20s)
+    expect records(ask("a", [0x01])) == [[5, 0xFF, 0x80, 0, 0, 0, 0, condition + 2, 3, condition]]
+
+    _ = ask("a", [0x08, 0, 0])
+    expect ask("a", [0x07, 0]) == [0xFE, 3]
+    expect ask("a", [0x06]) == [0x86, 0]
+    expect ask("a", [0x02, 60]) == [0xFE, 1]
+  })
+}
+
 test "frames are answered in order, however they're split" {
   with_board(1, () => {
     status = frame(ask("a", [0x01]))
@@ -152,8 +175,15 @@ test "frames are answered in order, however they're split" {
 
 test "a malformed frame ends the connection, and what follows it is ignored" {
   with_board(1, () => {
-    bad: List<u8> =
-      each([0, 0], [0, 1, 0x7F], [0, 2, 0x01, 0], [0, 2, 0x02, 128], [0, 2, 0x04, 2], [255, 255])
+    bad: List<u8> = each(
+      [0, 0],
+      [0, 1, 0x7F],
+      [0, 2, 0x01, 0],
+      [0, 2, 0x02, 128],
+      [0, 2, 0x04, 2],
+      [0, 3, 0x08, 0, 4],
+      [255, 255],
+    )
     reply = write_bytes("a", bad + frame([0x01]), 1s)
     expect reply.bytes() == frame([0xFF, 1])
     expect reply.is_closed()

@@ -3,14 +3,18 @@ fn made_from(seed: Int) -> Oscillator {
   Oscillator(edit rng)
 }
 
+fn Oscillator.hertz(self, control: Control, warmth: F64) -> F64 {
+  @frequency(control, warmth, 0s) else panic("a healthy oscillator runs")
+}
+
 fn Oscillator.error(self, note: Int, warmth: F64) -> Int {
-  pitch.error(@frequency(pitch.ideal_control(note), warmth), note)
+  pitch.error(@hertz(pitch.ideal_control(note), warmth), note)
 }
 
 test "a higher control number gives a higher pitch" (seed: Int, a: Control, b: Control) {
   oscillator = made_from(seed)
   warmth = each(0.0, 1.0)
-  expect (oscillator.frequency(a, warmth) < oscillator.frequency(b, warmth)) == (a < b)
+  expect (oscillator.hertz(a, warmth) < oscillator.hertz(b, warmth)) == (a < b)
 }
 
 test "middle C drifts 5 to 25 cents sharp as it warms up" (seed: Int) {

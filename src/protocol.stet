@@ -1,12 +1,13 @@
 // The frames that PROTOCOL.md describes.
 import ./board { Assignment }
 import ./correction { CorrectionTable }
+import ./oscillator { Condition }
 import ./pitch { Note, PitchError }
 import ./status { Status, VoiceStatus }
 import ./voice { Outcome }
 
 pub const header_size = 2
-pub const max_request_size = 2
+pub const max_request_size = 3
 const absent: u8 = 0xFF  // stands for no note, or no voice
 
 pub type Request =
@@ -17,6 +18,7 @@ pub type Request =
   | get_table(voice: Size)
   | tune_all
   | tune_voice(voice: Size)
+  | set_condition(voice: Size, condition: Condition)
 
 pub type Reply =
   | status(Status)
@@ -25,6 +27,7 @@ pub type Reply =
   | pedal_set(is_down: Bool)
   | corrections(voice: Size, corrections: CorrectionTable)
   | tuning(waiting: Size)
+  | condition_set(voice: Size, condition: Condition)
   | refused(Refusal)
   | goodbye(Goodbye)
 
@@ -62,6 +65,9 @@ fn parse_request(body: [u8]) -> Request? {
     [0x05, voice] => :get_table(voice)
     [0x06] => :tune_all
     [0x07, voice] => :tune_voice(voice)
+    [0x08, voice, code] => {
+      :set_condition(voice, try Condition.all.first_where(condition => condition.code == code))
+    }
     else => none
   }
 }
@@ -83,6 +89,7 @@ fn Reply.body(self) -> List<u8> {
       [0x85, u8(voice)] + corrections.points.flat_map(control => u16(control).be_bytes())
     }
     :tuning(waiting) => [0x86, u8(waiting)]
+    :condition_set(voice, condition) => [0x88, u8(voice), condition.code]
     :refused(reason) => [0xFE, reason.code]
     :goodbye(reason) => [0xFF, reason.code]
   }
@@ -94,9 +101,12 @@ fn status_bytes(status: Status) -> List<u8> {
 }
 
 fn voice_bytes(voice: VoiceStatus) -> List<u8> {
-  [voice.state.code, optional_byte(voice.note)]
-    + error_bytes(voice.pitch_error)
-    + [flag(voice.needs_tuning), outcome_code(voice.outcome), u8(voice.failures)]
+  [voice.state.code, optional_byte(voice.note)] + error_bytes(voice.pitch_error) + [
+    flag(voice.needs_tuning),
+    outcome_code(voice.outcome),
+    u8(voice.failures),
+    voice.condition.code,
+  ]
 }
 
 table outcome_code(outcome: Outcome) -> u8 {

@@ -2,7 +2,7 @@
 import random
 import ./board { Board, VoiceCount }
 import ./counter
-import ./oscillator { Oscillator }
+import ./oscillator { Condition, Oscillator }
 import ./pitch { Control, PitchError }
 
 pub type ReleaseTime = Duration where it >= 0s, "can't be negative"
@@ -15,7 +15,7 @@ data Measurement { voice: Size, reading: PitchError?, ends: Duration }
 
 pub type Simulator {
   pub readonly board: Board,
-  oscillators: List<Oscillator>,
+  pub readonly oscillators: List<Oscillator>,
   warm_up: WarmUpTime,
   measurement: Measurement? = none,
 }
@@ -34,6 +34,11 @@ pub fn Simulator.operate<R: Owned>(edit self, action: fn(edit Board) -> R) -> R 
   answer = action(edit @board)
   @connect_counter()
   answer
+}
+
+// A measurement that has already begun isn't affected.
+pub fn Simulator.set_condition(edit self, index: Size, condition: Condition) {
+  @oscillators[index].condition = condition
 }
 
 // The uptime at which something next happens by itself.
@@ -81,9 +86,9 @@ pub fn Simulator.warmth(self) -> F64 {
 pub fn Simulator.pitch_error(self, index: Size) -> PitchError? {
   voice = @board.voices[index]
   note = try voice.note()
-  pitch.error(@frequency(index, voice.corrections.control(note)), note)
+  pitch.error(try @frequency(index, voice.corrections.control(note)), note)
 }
 
-fn Simulator.frequency(self, index: Size, control: Control) -> F64 {
-  @oscillators[index].frequency(control, @warmth())
+fn Simulator.frequency(self, index: Size, control: Control) -> F64? {
+  @oscillators[index].frequency(control, @warmth(), @board.uptime)
 }

@@ -1,3 +1,4 @@
+import ./calibration { Failure }
 import ./pitch { Note, cent }
 import ./voice { Caller }
 
@@ -93,5 +94,38 @@ test "a healthy voice gets tuned, however fast the board warms up" (seed: Int, t
   var simulator = Simulator(Design { voices: 1, seed, release: 1s, warm_up: 1ms + 100ms * tenths })
   simulator.tune(0)
   simulator.wait(1m)
+  expect simulator.board.voices[0].outcome is :tuned
+}
+
+test "a broken voice is retired with its old table, and the other is tuned" (seed: Int) {
+  (condition, failure) = each(
+    (Condition.dead, Failure.no_signal),
+    (Condition.stuck, Failure.out_of_range),
+    (Condition.unstable, Failure.unsteady),
+  )
+  var simulator = powered_on(2, seed)
+  simulator.tune(0)
+  simulator.wait(1h)
+  tuned_cold = simulator.board.voices[0].corrections
+
+  simulator.tune(0)
+  simulator.tune(1)
+  simulator.wait(each(0s, 600ms))
+  simulator.set_condition(0, condition)
+  simulator.wait(1m)
+  broken = simulator.board.voices[0]
+  expect broken.is_retired() and broken.outcome == :failed(failure)
+  expect broken.corrections == tuned_cold
+  expect simulator.board.voices[1].outcome is :tuned
+}
+
+test "a voice that recovers before its third failure is tuned" {
+  var simulator = powered_on(1, 1)
+  simulator.set_condition(0, :dead)
+  simulator.tune(0)
+  simulator.wait(700ms)
+  expect simulator.board.voices[0].failures == 1
+  simulator.set_condition(0, :healthy)
+  simulator.wait(3s)
   expect simulator.board.voices[0].outcome is :tuned
 }

@@ -1,4 +1,5 @@
 // What callers can see of the board.
+import ./oscillator { Condition }
 import ./pitch { Note, PitchError }
 import ./simulator { Simulator }
 import ./voice { Activity, Outcome }
@@ -19,6 +20,7 @@ pub data VoiceStatus {
   needs_tuning: Bool,
   outcome: Outcome,
   failures: Size,
+  condition: Condition,
 }
 
 pub type Percent = Int where 0 <= it <= 100
@@ -42,6 +44,7 @@ fn voice_status(simulator: Simulator, index: Size) -> VoiceStatus {
     needs_tuning: voice.needs_tuning,
     outcome: voice.outcome,
     failures: voice.failures,
+    condition: simulator.oscillators[index].condition,
   }
 }
 
