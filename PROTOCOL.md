@@ -21,6 +21,7 @@ Every request gets one reply, in order. You can send more requests without waiti
 | 06 | TUNE_ALL | | TUNING |
 | 07 | TUNE_VOICE | voice | TUNING, or REFUSED 2 or 3 |
 | 08 | SET_CONDITION | voice, condition (see the voice record) | CONDITION_SET, or REFUSED 2 |
+| 09 | WATCH | | WATCHING |
 
 SET_CONDITION breaks or repairs a simulated oscillator, so that you can see how your editor copes.
 The board only finds out when it next calibrates that voice. A repair doesn't undo a retirement.
@@ -36,6 +37,8 @@ The board only finds out when it next calibrates that voice. A repair doesn't un
 | 85 | TABLE | voice, and the two-byte control numbers for notes 0, 12, … 132 |
 | 86 | TUNING | how many voices now need tuning |
 | 88 | CONDITION_SET | voice, condition |
+| 89 | WATCHING | |
+| C1 | CHANGED | the same as STATUS |
 | FE | REFUSED | 1 every voice is retired, 2 no such voice, 3 that voice is retired. A refused request changes nothing |
 | FF | GOODBYE | 1 malformed request, 2 server full, 3 shutting down, 4 frame took over 10 s |
 
@@ -46,9 +49,14 @@ TUNING comes at once. The voices are then calibrated one at a time, in under two
 sounding voice waits until it's silent. Tuning is over when no voice record says that it's needed.
 A calibration that fails or is interrupted is tried again, and a third failure retires the voice.
 
+After WATCHING, the server sends CHANGED at once, and again whenever anything but warmth or a pitch
+error changes. It isn't a reply, and may come between any two frames. Changes that come faster than
+they can be sent are merged, so you may miss a brief state but you always get the latest. To follow
+drift, poll with GET_STATUS.
+
 The server closes the connection after GOODBYE. A request is malformed if its kind is unknown, its
 size is wrong, or a field is outside the range given here. A caller may stay silent between frames
-for as long as it likes.
+for as long as it likes, but is dropped if its connection is full and it reads nothing for 60 s.
 
 ## A voice record
 

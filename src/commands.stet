@@ -32,6 +32,7 @@ pub fn run(edit simulator: Simulator, caller: Caller, request: Request) -> Reply
       simulator.set_condition(index, condition)
       :condition_set(index, condition)
     }
+    :watch => :watching
   }
 }
 

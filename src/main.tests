@@ -1,7 +1,8 @@
 // These tests run the real main on a simulated network and clock. They spell out the bytes of
 // PROTOCOL.md, and don't use the server's own encoder.
+import cursor
 import tasks
-import server/scenarios { checkpoint, close, send_sigterm, wait, write_bytes }
+import server/scenarios { checkpoint, close, send_sigterm, wait, write_bytes, write_bytes_until }
 
 with scenarios
 
@@ -161,6 +162,48 @@ test "the status says why a voice was retired, and a board with none left refuse
     expect ask("a", [0x07, 0]) == [0xFE, 3]
     expect ask("a", [0x06]) == [0x86, 0]
     expect ask("a", [0x02, 60]) == [0xFE, 1]
+  })
+}
+
+// Reads a watcher's connection for a while, and returns the voices' states from each CHANGED.
+fn changes(connection: Str, time: Duration) -> List<List<VoiceState>> {
+  input = write_bytes_until(connection, [], time, _ => false).bytes()
+  var reader = cursor.new(input), seen = List<List<VoiceState>>()
+  while not reader.is_at_end() {
+    size = reader.be16()
+    body = reader.bytes(size)
+    expect body[0] == 0xC1
+    seen.push(records(body).map(record => VoiceState.all[record[0]]))
+  }
+
+  seen
+}
+
+test "a watcher is sent the status at once, and then each change but drift" {
+  with_board(1, () => {
+    status = ask("editor", [0x01])
+    greeting = write_bytes("editor", frame([0x09]), 1s).bytes()
+    expect greeting == frame([0x89]) + frame([0xC1] + status[1..])
+
+    _ = ask("player", [0x02, 60])
+    expect changes("editor", 30s) == [[:held]]
+    _ = ask("player", [0x01])
+    expect changes("editor", 1s).is_empty()
+
+    _ = ask("player", [0x06])
+    close("player")
+    expect changes("editor", 3s) == [[:held], [:fading], [:calibrating], [:silent]]
+  })
+}
+
+test "a watcher that stops reading delays nobody, and ends up with the latest status" {
+  with_board(64, () => {
+    _ = write_bytes("editor", frame([0x09]), 1s)
+    for turn in 0..300 { expect ask("player", [0x04, u8(turn % 2)])[0] == 0x84 }
+    _ = ask("player", [0x02, 60])
+    seen = changes("editor", 1s)
+    expect seen.size < 300
+    expect seen.last() == states()
   })
 }
 

@@ -19,6 +19,7 @@ pub type Request =
   | tune_all
   | tune_voice(voice: Size)
   | set_condition(voice: Size, condition: Condition)
+  | watch
 
 pub type Reply =
   | status(Status)
@@ -28,6 +29,8 @@ pub type Reply =
   | corrections(voice: Size, corrections: CorrectionTable)
   | tuning(waiting: Size)
   | condition_set(voice: Size, condition: Condition)
+  | watching
+  | changed(Status)
   | refused(Refusal)
   | goodbye(Goodbye)
 
@@ -68,6 +71,7 @@ fn parse_request(body: [u8]) -> Request? {
     [0x08, voice, code] => {
       :set_condition(voice, try Condition.all.first_where(condition => condition.code == code))
     }
+    [0x09] => :watch
     else => none
   }
 }
@@ -90,6 +94,8 @@ fn Reply.body(self) -> List<u8> {
     }
     :tuning(waiting) => [0x86, u8(waiting)]
     :condition_set(voice, condition) => [0x88, u8(voice), condition.code]
+    :watching => [0x89]
+    :changed(status) => [0xC1] + status_bytes(status)
     :refused(reason) => [0xFE, reason.code]
     :goodbye(reason) => [0xFF, reason.code]
   }

@@ -1,22 +1,62 @@
 // The one board that all connections share, kept in step with the clock.
-import shared_state { SharedState }
+import shared_state { SharedState, Tx }
+import tasks
 import ./simulator { Simulator }
+import ./status { Status }
 import ./voice { Caller }
 
 pub shared port Shared = SharedState<State>
 
-pub type State { simulator: Simulator, powered_on: MonotonicTime, callers_seen: Int = 0 }
+pub const board_changed: tasks.Notify = tasks.Notify.new()
+
+pub type State {
+  simulator: Simulator,
+  powered_on: MonotonicTime,
+  callers_seen: Int = 0,
+  announced: Status,  // the status without its drift, as of `revision`
+  revision: Int = 0,
+}
 
 pub fn new(take simulator: Simulator) -> SharedState<State> {
-  shared_state.new(State { simulator, powered_on: Clock.monotonic() })
+  announced = Status.of(simulator).without_drift()
+  shared_state.new(State { simulator, powered_on: Clock.monotonic(), announced })
 }
 
 // Brings the board up to the present, and then applies `action` before anyone else can act.
 pub fn change<R: Owned>(action: pure fn(edit Simulator) -> R) -> R {
-  shared_state.change(Shared, (state, _) => {
+  shared_state.change(Shared, (state, tx) => {
     state.simulator.advance(Clock.monotonic() - state.powered_on)
-    action(edit state.simulator)
+    answer = action(edit state.simulator)
+    state.announce(edit tx)
+    answer
   })
+}
+
+fn State.announce(edit self, edit tx: Tx) {
+  latest = Status.of(@simulator).without_drift()
+  if latest == @announced { return }
+  @announced = latest
+  @revision += 1
+  tx.wake_all(board_changed)
+}
+
+// This goes up, and `board_changed` is woken, whenever the status changes in more than its drift.
+pub fn revision() -> Int { shared_state.read(Shared, state => state.revision) }
+
+pub fn revision_and_status() -> (Int, Status) {
+  shared_state.read(Shared, state => (state.revision, Status.of(state.simulator)))
+}
+
+// Ends fades and measurements on time, so that watchers hear of them while no requests arrive.
+pub fn keep_time() {
+  while not tasks.is_canceled() {
+    delay = change((edit simulator) => {
+      simulator.next_event().map(due => due - simulator.board.uptime)
+    })
+
+    seen = revision()
+    _ = board_changed.wait_until(delay else forever, () => revision() != seen)
+  }
 }
 
 // However a connection ends, even in a panic, its Session is dropped and its notes are let go.

@@ -35,6 +35,15 @@ pub fn Status.of(simulator: Simulator) -> Status {
   }
 }
 
+// Blanks the readings that move all the time, so that two statuses can be compared for news.
+pub fn Status.without_drift(self) -> Status {
+  Status {
+    ..self,
+    warmth: 0,
+    voices: @voices.map(voice => VoiceStatus { ..voice, pitch_error: none }),
+  }
+}
+
 fn voice_status(simulator: Simulator, index: Size) -> VoiceStatus {
   voice = simulator.board.voices[index]
   VoiceStatus {

@@ -6,8 +6,6 @@ import ./commands
 import ./protocol { Goodbye, Reply }
 import ./state
 
-const board_changed = tasks.Notify.new()
-
 pub const options: listener.Options = listener.Options {
   files_per_connection: 0,
   request_read_timeout: 10s,
@@ -15,16 +13,35 @@ pub const options: listener.Options = listener.Options {
   limits: tasks.Limits { cpu: :per_slice(10s), memory: 1 << 20 },
 }
 
+// A watcher is only ever owed the latest status, so nothing piles up for one that reads slowly.
+type Watch = off | starting | sent(revision: Int)
+
+fn Watch.has_news(self) -> Bool {
+  match self {
+    :off => false
+    :starting => true
+    :sent(revision) => revision != state.revision()
+  }
+}
+
 pub fn handle_connection(edit connection: listener.Connection) {
   session = state.join()
+  var watch = Watch.off
   loop {
+    if watch.has_news() {
+      (revision, status) = state.revision_and_status()
+      watch = :sent(revision)
+      connection.send(Reply.changed(status).frame())
+    }
+
     connection.mark_idle()  // A shutdown doesn't wait for a connection that is between requests.
 
     // A player may hold a chord for any length of time. TCP keepalive drops a dead caller.
-    _ = connection.wait_for_more_input_or(board_changed, forever, () => false)
+    _ = connection.wait_for_more_input_or(state.board_changed, forever, () => watch.has_news())
     match protocol.parse_frame(connection.buffered()) {
       :request(request, size) => {
         connection.skip(size)
+        if request is :watch { watch = :starting }
         reply =
           state.change((edit simulator) => commands.run(edit simulator, session.caller, request))
         connection.send(reply.frame())
