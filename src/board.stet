@@ -42,6 +42,22 @@ pub type Board {
     }
   }
 
+  // Nor is it silenced first: a voice only stops sounding when its fade has run out.
+  claim every method {
+    every i, was in old @voices {
+      if was.is_sounding() and not @voices[i].is_sounding() {
+        was.activity is :fading(_, ends) and ends <= @uptime
+      }
+    }
+  }
+
+  // Only keys and departures can end a held note. Those three methods say which notes they end.
+  claim every method except [press, release, leave] {
+    every i, was in old @voices {
+      if was.activity is :held(_, _) { @voices[i].activity == was.activity }
+    }
+  }
+
   // A table only changes when its voice's calibration succeeds.
   claim every method {
     every i, was in old @voices {
@@ -74,6 +90,7 @@ pub data Assignment { voice: Size, stolen: Note? }
 
 pub fn Board.press(edit self, note: Note, caller: Caller) -> Assignment? {
   claim (result is none) == (old @voices).all(voice => voice.is_retired())
+  claim if result is none { self == old self }
 
   // The note is held on the voice that's reported, and no other voice is touched.
   claim if result is some(given) {
@@ -104,6 +121,7 @@ pub fn Board.press(edit self, note: Note, caller: Caller) -> Assignment? {
 // Returns the voice that was holding the note, if one was.
 pub fn Board.release(edit self, note: Note) -> Size? {
   claim every voice in @voices { not voice.is_holding(note) }
+  claim every i, was in old @voices { was.is_holding(note) or @voices[i] == was }
 
   index = try @voices.find_where(voice => voice.is_holding(note))
   released: Activity = if @is_pedal_down() {
@@ -140,6 +158,10 @@ pub fn Board.leave(edit self, caller: Caller) {
     if voice.activity is :held(_, holder) { holder != caller }
   }
 
+  claim every i, was in old @voices {
+    if was.activity is :held(_, holder) and holder != caller { @voices[i].activity == was.activity }
+  }
+
   if @pedal_holder == caller { @lift_pedal() }
   for index in 0..@voices.size {
     if @voices[index].activity is :held(note, holder) and holder == caller { _ = @release(note) }
@@ -152,6 +174,10 @@ pub fn Board.next_fade_end(self) -> Duration? {
 }
 
 pub fn Board.advance(edit self, uptime: Duration) {
+  claim every voice in @voices {
+    if voice.activity is :fading(_, ends) { ends > uptime }
+  }
+
   @uptime = uptime
   for edit voice in @voices {
     if voice.activity is :fading(_, ends) and ends <= uptime {

@@ -29,6 +29,9 @@ pub data Voice {
 
 // The note that can be heard, if there is one.
 pub fn Voice.note(self) -> Note? {
+  // The board's claims rest on this meaning of "sounding".
+  claim (result is not none) == (@activity is :held(_, _) | :sustained(_) | :fading(_, _))
+
   match @activity {
     :held(note, _) | :sustained(note) | :fading(note, _) => note
     :silent | :calibrating(_) | :retired => none
