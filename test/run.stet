@@ -1,0 +1,95 @@
+// Runs the built server at its largest size, with real sockets and the real clock. The program's
+// path is in PROGRAM, and a free port is in PORT.
+import exec
+import net
+import settings
+import tasks
+import unix
+import server/listener { Connection }
+
+const voice_count = 64
+const record_size = 10
+
+fn send(edit connection: Connection, request: [u8]) {
+  connection.send(concat([u16(request.size).be_bytes(), request]))
+}
+
+fn receive(edit connection: Connection) -> List<u8> {
+  size = connection.read_exact(2).be16(0) else panic("two bytes were read")
+  connection.read_exact(size)
+}
+
+fn ask(edit connection: Connection, request: [u8]) -> List<u8> {
+  send(edit connection, request)
+  receive(edit connection)
+}
+
+// Reads a watcher's frames until one has a status whose voice records all pass the test.
+fn watch_until(edit watcher: Connection, is_done: fn([u8]) -> Bool) {
+  loop {
+    if receive(edit watcher)[4..].chunks(record_size).all(record => is_done(record)) { return }
+  }
+}
+
+fn check_tuning(port: net.Port) {
+  socket = net.connect("127.0.0.1", port)
+  var editor = listener.wrap_outgoing(socket.id(), 30s)
+  untuned = ask(edit editor, [0x05, 63])
+  if ask(edit editor, [0x07, 63]) != [0x86, 1] { panic("tuning wasn't accepted") }
+  _ = ask(edit editor, [0x09])
+  watch_until(edit editor, record => record[6] == 0)
+  tuned = ask(edit editor, [0x05, 63])
+  if tuned[0] != 0x85 or tuned == untuned { panic("tuning didn't change the table") }
+}
+
+// Each note is pressed by a caller of its own, and they all hang up at the end.
+fn check_crowd(port: net.Port) {
+  sockets = List.filled_by(128, _ => net.connect("127.0.0.1", port))
+  replies = tasks.map_index(128, note => {
+    var caller = listener.wrap_outgoing(sockets[note].id(), 30s)
+    ask(edit caller, [0x02, u8(note)])
+  })
+
+  free_voices = replies.filter(reply => reply[3] == 0xFF).map(reply => Int(reply[2]))
+  if free_voices.sorted() != List.filled_by(voice_count, voice => Int(voice)) {
+    panic("each voice should have been free for exactly one note")
+  }
+}
+
+fn check_nothing_hangs(port: net.Port) {
+  socket = net.connect("127.0.0.1", port)
+  var editor = listener.wrap_outgoing(socket.id(), 30s)
+  _ = ask(edit editor, [0x09])
+  watch_until(edit editor, record => record[0] == 0)
+}
+
+fn check_pipelining(port: net.Port) {
+  socket = net.connect("127.0.0.1", port)
+  var player = listener.wrap_outgoing(socket.id(), 30s)
+  for _ in 0..200 {
+    for note in 0..128 { send(edit player, [0x02, u8(note)]) }
+    for note in 0..128 {
+      if receive(edit player)[..2] != [0x82, u8(note)] { panic("a reply is out of order") }
+    }
+  }
+}
+
+fn main() {
+  program = Env.get("PROGRAM") else panic("PROGRAM isn't set")
+  port = settings.port("PORT") else panic("PORT isn't set")
+  command = exec.any_program(program, ["--listen", "127.0.0.1:{port}", "--voices", "{voice_count}"])
+  :started(server) = exec.start(command, exec.Start { output: :pipe, error: :inherit })
+    else panic("the server didn't start")
+  if Exec.stream(server, :output)?.next() is none { panic("the server didn't start") }
+
+  check_tuning(port)
+  check_crowd(port)
+  check_pipelining(port)
+  check_nothing_hangs(port)
+
+  // On Windows, :term is a kill.
+  stopped = exec.stop(server, :term, 10s)
+  if stopped is not :exited(0) and Process.system() is not :windows {
+    panic("the server didn't stop cleanly")
+  }
+}
