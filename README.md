@@ -1,4 +1,78 @@
 # Analog synthesizer voice board
 
 A binary TCP server that stands in for a board of analog oscillators, so that its editor can be
-written before the hardware arrives. [PROTOCOL.md](PROTOCOL.md) has the frames.
+written before the hardware arrives. Each oscillator follows its control number imperfectly, and
+drifts as it warms up. Callers press and release notes, use the sustain pedal and request tuning.
+The board measures its silent voices against a counter while the others play, builds their
+correction tables, retires the hopeless ones, and reports each note's voice and pitch error. It
+makes no audio, and saves nothing.
+
+[PROTOCOL.md](PROTOCOL.md) has the frames, and [NOTES.md](NOTES.md) has the open questions.
+
+## Running it
+
+    stet build
+    tmp/main --listen 127.0.0.1:9000
+
+| Option | Default | Meaning |
+|-|-|-|
+| `--voices` | 8 | how many voices the board has, up to 64 |
+| `--release` | 500ms | how long a released note takes to fall silent |
+| `--warm-up` | 5m | how long the board takes to get 63% warm |
+| `--seed` | 1 | picks the oscillators' imperfections, so the same seed gives the same board |
+
+There's no sign-in, so anyone who can reach the address can play the board.
+
+This Python client plays middle C before and after tuning, which takes about ten seconds:
+
+```python
+import socket, struct, time
+
+board = socket.create_connection(("127.0.0.1", 9000)).makefile("rwb")
+
+def ask(*request):
+    board.write(struct.pack(">H", len(request)) + bytes(request))
+    board.flush()
+    return board.read(struct.unpack(">H", board.read(2))[0])
+
+def play(note):
+    _, _, voice, _, error = struct.unpack(">BBBBi", ask(0x02, note))  # PRESS
+    print(f"voice {voice}: {error / 100:+.2f} cents")
+    ask(0x03, note)  # RELEASE
+
+play(60)
+ask(0x06)  # TUNE_ALL
+while any(ask(0x01)[10::10]):  # each voice's "needs tuning" in the STATUS
+    time.sleep(0.2)
+play(60)
+```
+
+A new note takes a silent voice if there is one. Failing that, it interrupts a calibration, and
+after that it cuts off a fading note, then one that the pedal sustains, and last a held one.
+
+## What's proved
+
+These hold of the firmware in src/board.stet, whatever it's asked and whatever the counter reads.
+
+- A voice whose note is held, sustained or fading is never taken for calibration, and doesn't fall
+  silent until its fade has run out.
+- A table changes only when its voice's calibration finishes. One that fails or is interrupted
+  leaves the old table.
+- A note never plays on two voices.
+- A press gets a voice unless they're all retired. It cuts off no note while a working voice is
+  silent, and no held note while there's a released one.
+- A released note isn't left held, nothing is sustained while the pedal is up, and a caller that the
+  board is told has left holds no key or pedal. Noticing that it has left is only tested.
+- One voice is calibrated at a time, and a retired voice stays retired.
+
+## What's only tested
+
+- Tuning a healthy voice takes under two seconds and puts all 128 notes within three cents, at the
+  default warm-up. A healthy voice isn't retired, however fast it warms.
+- A calibration tells good readings from bad, and a dead, stuck or unstable voice is retired at its
+  third failure.
+- The order in which notes are cut off and the length of a fade, against a model of the keyboard.
+- The oscillators and the counter, and that each request reaches the right part of the firmware.
+- The frames, watching, callers that act at once, dropped connections and shutdown.
+
+Indexes and arithmetic that aren't proved safe are checked at run time.
