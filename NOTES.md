@@ -27,7 +27,8 @@
 
 - A note that's still sounding keeps its voice when it's pressed again. Presses aren't counted, so
   one release ends it.
-- Among equally good voices, a note takes the one that has been in its state longest.
+- Among silent voices, a note takes the one that has been silent longest. Among fading, sustained or
+  held notes, it cuts off the one whose key moved longest ago.
 - A note that loses its voice doesn't come back when another is free, and releasing it does nothing.
 - The pedal doesn't catch a note that's already fading.
 - Any caller can release any note or lift the pedal. Each belongs to the caller that pressed it
