@@ -54,8 +54,9 @@ after that it cuts off a fading note, then one that the pedal sustains, and last
 
 These hold of the firmware in src/board.stet, whatever it's asked and whatever the counter reads.
 
-- A voice whose note is held, sustained or fading is never taken for calibration, and doesn't fall
-  silent until its fade has run out.
+- A voice whose note is held, sustained or fading is never taken for calibration.
+- Unless a press takes its voice, a note is held until it's released or its caller leaves, is then
+  sustained for as long as the pedal is down, and then fades for exactly the release time.
 - A table changes only when its voice's calibration finishes. One that fails or is interrupted
   leaves the old table.
 - A note never plays on two voices.
@@ -71,7 +72,7 @@ These hold of the firmware in src/board.stet, whatever it's asked and whatever t
   default warm-up. A healthy voice isn't retired, however fast it warms.
 - A calibration tells good readings from bad, and a dead, stuck or unstable voice is retired at its
   third failure.
-- The order in which notes are cut off and the length of a fade, against a model of the keyboard.
+- The order in which notes are cut off, against a model of the keyboard.
 - The oscillators and the counter, and that each request reaches the right part of the firmware.
 - The frames, watching, callers that act at once, dropped connections and shutdown.
 

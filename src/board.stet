@@ -58,6 +58,40 @@ pub type Board {
     }
   }
 
+  // Unless a press takes its voice, a sustained note goes on for as long as the pedal is down, and
+  // then fades.
+  claim every method except [press] {
+    every i, was in old @voices {
+      if was.activity is :sustained(note) {
+        is_let_go(@voices[i].activity, note, @pedal_holder, @uptime + @release_time)
+      }
+    }
+  }
+
+  // Every fade ends the release time after it began.
+  claim every method {
+    every i, was in old @voices {
+      if @voices[i].activity is :fading(_, ends) and @voices[i].activity != was.activity {
+        was.activity is :held(_, _) | :sustained(_) and ends == @uptime + @release_time
+      }
+    }
+  }
+
+  // Only a press can start a note, or change one that's fading.
+  claim every method except [press] {
+    every i, was in old @voices {
+      if @voices[i].is_sounding() and was.activity is not :held(_, _) | :sustained(_) {
+        @voices[i].activity == was.activity
+      }
+    }
+  }
+
+  // Those rules would mean little if any method could move the release time, the clock or the
+  // pedal.
+  claim every method { @release_time == old @release_time }
+  claim every method except [advance] { @uptime == old @uptime }
+  claim every method except [press_pedal, lift_pedal, leave] { @pedal_holder == old @pedal_holder }
+
   // A table only changes when its voice's calibration succeeds.
   claim every method {
     every i, was in old @voices {
@@ -81,6 +115,9 @@ pub type Board {
   claim every voice in @voices { not (voice.is_retired() and voice.needs_tuning) }
 
 pub fn Board.new(voice_count: VoiceCount, release_time: Duration) -> Board {
+  claim result.voices.size == voice_count and result.release_time == release_time
+  claim every voice in result.voices { voice.activity is :silent and voice.failures == 0 }
+
   untuned = Voice { corrections: CorrectionTable.untuned() }
   Board { voices: List.filled(voice_count, untuned), release_time }
 }
@@ -122,6 +159,11 @@ pub fn Board.press(edit self, note: Note, caller: Caller) -> Assignment? {
 pub fn Board.release(edit self, note: Note) -> Size? {
   claim every voice in @voices { not voice.is_holding(note) }
   claim every i, was in old @voices { was.is_holding(note) or @voices[i] == was }
+  claim every i, was in old @voices {
+    if was.is_holding(note) {
+      result == i and is_let_go(@voices[i].activity, note, @pedal_holder, @uptime + @release_time)
+    }
+  }
 
   index = try @voices.find_where(voice => voice.is_holding(note))
   released: Activity = if @is_pedal_down() {
@@ -136,7 +178,11 @@ pub fn Board.release(edit self, note: Note) -> Size? {
 
 pub fn Board.is_pedal_down(self) -> Bool { @pedal_holder is not none }
 
-pub fn Board.press_pedal(edit self, caller: Caller) { @pedal_holder = caller }
+pub fn Board.press_pedal(edit self, caller: Caller) {
+  claim @pedal_holder == caller
+
+  @pedal_holder = caller
+}
 
 pub fn Board.lift_pedal(edit self) {
   claim @pedal_holder is none
@@ -153,13 +199,19 @@ pub fn Board.lift_pedal(edit self) {
 
 // Lets go of the keys and the pedal that a departed caller was holding.
 pub fn Board.leave(edit self, caller: Caller) {
-  claim @pedal_holder != caller
+  claim @pedal_holder == if old @pedal_holder == caller { none } else { old @pedal_holder }
   claim every voice in @voices {
     if voice.activity is :held(_, holder) { holder != caller }
   }
 
   claim every i, was in old @voices {
-    if was.activity is :held(_, holder) and holder != caller { @voices[i].activity == was.activity }
+    if was.activity is :held(note, holder) {
+      if holder == caller {
+        is_let_go(@voices[i].activity, note, @pedal_holder, @uptime + @release_time)
+      } else {
+        @voices[i].activity == was.activity
+      }
+    }
   }
 
   if @pedal_holder == caller { @lift_pedal() }
@@ -174,6 +226,7 @@ pub fn Board.next_fade_end(self) -> Duration? {
 }
 
 pub fn Board.advance(edit self, uptime: Duration) {
+  claim @uptime == uptime
   claim every voice in @voices {
     if voice.activity is :fading(_, ends) { ends > uptime }
   }
@@ -242,6 +295,11 @@ pub fn Board.record_reading(edit self, index: Size, reading: PitchError?) {
       begin(edit voice, if is_hopeless { :retired } else { :silent }, edit @changes)
     }
   }
+}
+
+// What becomes of a note whose key is up.
+spec fn is_let_go(activity: Activity, note: Note, pedal: Caller?, fade_end: Duration) -> Bool {
+  activity == if pedal is none { :fading(note, fade_end) } else { :sustained(note) }
 }
 
 // Whatever could be heard before goes on, from the same table.

@@ -87,6 +87,17 @@ test "the pedal sustains a released note" {
   })
 }
 
+test "a fade takes as long as --release says" {
+  scenarios.run(main, settings: ["--listen", "127.0.0.1:8090", "--release", "3s"], () => {
+    _ = ask("a", [0x02, 60])
+    _ = ask("a", [0x03, 60])
+    wait(2800ms)
+    expect states()[0] == :fading
+    wait(50ms)
+    expect states()[0] == :silent
+  })
+}
+
 test "a caller's notes and pedal are let go, however its connection ends" {
   with_board(2, () => {
     _ = ask("a", [0x02, 60])
