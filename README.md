@@ -52,13 +52,16 @@ after that it cuts off a fading note, then one that the pedal sustains, and last
 
 ## What's proved
 
-These hold of the firmware in src/board.stet, whatever it's asked and whatever the counter reads.
+These hold of the firmware in src/board.stet and src/calibration.stet, whatever it's asked and
+whatever the counter reads.
 
 - A voice whose note is held, sustained or fading is never taken for calibration.
 - Unless a press takes its voice, a note is held until it's released or its caller leaves, is then
   sustained for as long as the pedal is down, and then fades for exactly the release time.
 - A table changes only when its voice's calibration finishes. One that fails or is interrupted
   leaves the old table.
+- A calibration only finishes if each of its 12 points read within a cent, twice in a row, at the
+  control number that the new table holds for it. It ends within 192 readings.
 - A note never plays on two voices.
 - A press gets a voice unless they're all retired. It cuts off no note while a working voice is
   silent, and no held note while there's a released one.

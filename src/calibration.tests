@@ -33,6 +33,17 @@ test "an oscillator that's never in tune twice in a row is unsteady" {
   expect calibrate(probe => if probe.was_in_tune { 101 } else { 100 }) is :failed(:unsteady)
 }
 
+test "a reading is in tune if it's within a cent, sharp or flat" {
+  direction = each(-1, 1)
+  expect calibrate(_ => 100 * direction) is :finished(_)
+  expect calibrate(_ => 101 * direction) is :failed(:unsteady)
+}
+
+test "a point may use all 16 of its readings, but no more" {
+  expect calibrate(probe => if probe.readings < 14 { 101 } else { 0 }) is :finished(_)
+  expect calibrate(probe => if probe.readings < 15 { 101 } else { 0 }) is :failed(:unsteady)
+}
+
 test "an oscillator that jumps two octaves partway is unsteady" {
   ending = calibrate(probe => probe.ideal_reading() + if probe.note() < 60 { 0 } else { 240_000 })
   expect ending is :failed(:unsteady)
