@@ -59,7 +59,7 @@ whatever the counter reads.
 - Unless a press takes its voice, a note is held until it's released or its caller leaves, is then
   sustained for as long as the pedal is down, and then fades for exactly the release time.
 - A table changes only when its voice's calibration finishes. One that fails or is interrupted
-  leaves the old table.
+  leaves the old table, and the next starts with no readings.
 - A calibration only finishes if each of its 12 points read within a cent, twice in a row, at the
   control number that the new table holds for it. It ends within 192 readings.
 - A note never plays on two voices.
@@ -67,7 +67,9 @@ whatever the counter reads.
   silent, and no held note while there's a released one.
 - A released note isn't left held, nothing is sustained while the pedal is up, and a caller that the
   board is told has left holds no key or pedal. Noticing that it has left is only tested.
-- One voice is calibrated at a time, and a retired voice stays retired.
+- One voice is calibrated at a time. A request for tuning stands until the voice is tuned or retired.
+- A voice is retired when three calibrations have failed since one last succeeded, and at no other
+  time. It then stays retired.
 
 ## What's only tested
 

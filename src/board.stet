@@ -1,5 +1,5 @@
 // The board's firmware, which decides what each voice does.
-import ./calibration { Calibration }
+import ./calibration { Calibration, was_read_in_tune }
 import ./correction { CorrectionTable }
 import ./pitch { Note, PitchError }
 import ./voice { Activity, Caller, Voice }
@@ -102,12 +102,43 @@ pub type Board {
     }
   }
 
+  // Only a reading can change a table, or count for or against a voice.
+  claim every method except [record_reading] {
+    every i, was in old @voices {
+      @voices[i].corrections == was.corrections and @voices[i].failures == was.failures
+    }
+  }
+
+  // Nothing else adds to a calibration's readings either, and a new calibration has none.
+  claim every method except [record_reading] {
+    every i, was in old @voices {
+      if @voices[i].activity is :calibrating(search) {
+        if was.is_calibrating() {
+          identical(@voices[i].activity, was.activity)
+        } else {
+          search.history.is_empty()
+        }
+      }
+    }
+  }
+
   // A voice is only retired by its third failed calibration, and then stays retired.
   claim every method {
     every i, was in old @voices {
       @voices[i].is_retired()
         == (was.is_retired()
           or (was.is_calibrating() and was.failures >= 2 and @voices[i].failures > was.failures))
+    }
+  }
+
+  // A request for tuning stands until the voice has been tuned or retired.
+  claim every method {
+    every i, was in old @voices {
+      if was.needs_tuning and not @voices[i].needs_tuning {
+        was.is_calibrating()
+          and not @voices[i].is_calibrating()
+          and (@voices[i].outcome is :tuned or @voices[i].is_retired())
+      }
     }
   }
 
@@ -243,6 +274,7 @@ pub fn Board.advance(edit self, uptime: Duration) {
 pub fn Board.request_tuning(edit self, index: Size) {
   require index < @voices.size
   claim keeps_playing(old @voices, @voices)
+  claim @voices[index].needs_tuning or @voices[index].is_retired()
 
   @voices[index].needs_tuning = not @voices[index].is_retired()
 }
@@ -273,6 +305,26 @@ pub fn Board.record_reading(edit self, index: Size, reading: PitchError?) {
     @voices[index].corrections == match search.after(reading) {
       :finished(found) => found
       :measuring(_) | :failed(_) => (old @voices)[index].corrections
+    }
+  }
+
+  // The reading joins that voice's calibration, and no table goes in unless it was read in tune.
+  claim every i, was in old @voices { i == index or identical(@voices[i], was) }
+  claim if (old @voices)[index].activity is :calibrating(search) {
+    if @voices[index].activity is :calibrating(next) {
+      next.history == search.history_after(reading)
+    } else {
+      @voices[index].outcome is :failed(_)
+        or was_read_in_tune(@voices[index].corrections, search.history_after(reading))
+    }
+  }
+
+  // Failures are counted since the last success, and only a calibration that fails adds one.
+  claim if (old @voices)[index].activity is :calibrating(search) {
+    @voices[index].failures == match search.after(reading) {
+      :measuring(_) => (old @voices)[index].failures
+      :finished(_) => 0
+      :failed(_) => (old @voices)[index].failures + 1
     }
   }
 
