@@ -71,10 +71,14 @@ whatever the counter reads.
 - A voice is retired when three calibrations have failed since one last succeeded, and at no other
   time. It then stays retired.
 
+In src/simulator.stet, a reading only reaches the calibration that it was taken for, and the counter
+is always busy while a voice is being calibrated. What the counter reads is only tested.
+
 ## What's only tested
 
 - Tuning a healthy voice takes under two seconds and puts all 128 notes within three cents, at the
-  default warm-up. A healthy voice isn't retired, however fast it warms.
+  default warm-up, even if an earlier try was interrupted. A healthy voice isn't retired, however
+  fast it warms.
 - A calibration tells good readings from bad, and a dead, stuck or unstable voice is retired at its
   third failure.
 - The order in which notes are cut off, against a model of the keyboard.

@@ -1,7 +1,7 @@
 // The board's firmware, which decides what each voice does.
 import ./calibration { Calibration, was_read_in_tune }
 import ./correction { CorrectionTable }
-import ./pitch { Note, PitchError }
+import ./pitch { Control, Note, PitchError }
 import ./voice { Activity, Caller, Voice }
 
 pub const max_voices = 64
@@ -117,6 +117,20 @@ pub type Board {
           identical(@voices[i].activity, was.activity)
         } else {
           search.history.is_empty()
+        }
+      }
+    }
+  }
+
+  // No two calibrations ever have the same `since`, so a probe can't be taken for an earlier one's.
+  claim every voice in @voices { voice.since <= @changes }
+  claim every method {
+    @changes >= old @changes and every i, was in old @voices {
+      if @voices[i].is_calibrating() {
+        if was.is_calibrating() {
+          @voices[i].since == was.since
+        } else {
+          @voices[i].since > old @changes
         }
       }
     }
@@ -293,6 +307,43 @@ pub fn Board.start_calibration(edit self) {
   index = @voices.find_min_by(voice => (not voice.is_ready_to_tune(), voice.since)) else return
   if not @voices[index].is_ready_to_tune() { return }
   begin(edit @voices[index], :calibrating(Calibration()), edit @changes)
+}
+
+// One reading that a calibration is waiting for.
+pub data Probe {
+  voice: Size,
+  since: Int,  // tells this calibration from the voice's earlier ones
+  note: Int,
+  control: Control,
+  attempt: Int,  // tells this reading from the note's earlier ones
+}
+
+// What the counter should be measuring now.
+pub fn Board.probe(self) -> Probe? {
+  claim (result is none) == not @voices.any(voice => voice.is_calibrating())
+  claim if result is some(probe) { @is_waiting_for(probe) }
+
+  for index, voice in @voices {
+    :calibrating(search) = voice.activity else continue
+    return Probe {
+      voice: index,
+      since: voice.since,
+      note: search.note(),
+      control: search.control,
+      attempt: search.readings,
+    }
+  }
+
+  none
+}
+
+pub spec fn Board.is_waiting_for(self, probe: Probe) -> Bool {
+  probe.voice < @voices.size
+    and @voices[probe.voice].since == probe.since
+    and @voices[probe.voice].activity is :calibrating(search)
+    and search.note() == probe.note
+    and search.control == probe.control
+    and search.readings == probe.attempt
 }
 
 // Takes the counter's reading of the voice that's being calibrated.

@@ -16,9 +16,9 @@ pub type History = ProofOnly<List<Observation>>
 
 pub type Calibration {
   found: List<Control> = [],
-  pub readonly control: Control,  // the guess to measure next
-  readings: Int = 0,              // how many this point has had
-  was_in_tune: Bool = false,      // at the last reading
+  pub readonly control: Control,   // the guess to measure next
+  pub readonly readings: Int = 0,  // how many this point has had
+  was_in_tune: Bool = false,       // at the last reading
   pub readonly history: History = proof_only([]),
 }
   claim @found.size < 12 and 0 <= @readings < 16

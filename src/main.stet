@@ -3,10 +3,13 @@ import cli
 import net
 import tasks
 import server/listener
-import ./board { VoiceCount }
+import ./board { Board, VoiceCount }
 import ./simulator { Design, ReleaseTime, Simulator, WarmUpTime }
 import ./state { Shared }
 import ./talk
+
+// No reading reaches the firmware without the proof that it was waiting for that one.
+claim never uses Board.record_reading except [simulator.deliver]
 
 // Simulates an analog synthesizer's voice board.
 data Options is cli.Cli {

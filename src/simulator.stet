@@ -1,6 +1,6 @@
 // The whole circuit board: the firmware, wired to simulated analog parts.
 import random
-import ./board { Board, VoiceCount }
+import ./board { Board, Probe, VoiceCount }
 import ./counter
 import ./oscillator { Condition, Oscillator }
 import ./pitch { Control, PitchError }
@@ -11,7 +11,7 @@ pub type WarmUpTime = Duration where it > 0s, "has to be more than 0s"
 pub data Design { voices: VoiceCount, seed: Int, release: ReleaseTime, warm_up: WarmUpTime }
 
 // What the counter is busy with. The firmware gets the reading when the uptime reaches `ends`.
-data Measurement { voice: Size, reading: PitchError?, ends: Duration }
+data Measurement { probe: Probe, reading: PitchError?, ends: Duration }
 
 pub type Simulator {
   pub readonly board: Board,
@@ -19,6 +19,13 @@ pub type Simulator {
   warm_up: WarmUpTime,
   measurement: Measurement? = none,
 }
+  // The counter measures just what the firmware is waiting for, and is only idle if there's
+  // nothing.
+  claim if @measurement is some(measurement) {
+    @board.is_waiting_for(measurement.probe)
+  } else {
+    every voice in @board.voices { not voice.is_calibrating() }
+  }
 
 pub fn Simulator.new(design: Design) -> Simulator {
   var rng = random.new(design.seed)
@@ -32,7 +39,7 @@ pub fn Simulator.new(design: Design) -> Simulator {
 // Has the firmware do something now. That may start a calibration, or interrupt one.
 pub fn Simulator.operate<R: Owned>(edit self, action: fn(edit Board) -> R) -> R {
   answer = action(edit @board)
-  @connect_counter()
+  connect_counter(edit @board, edit @measurement, @oscillators, @warm_up)
   answer
 }
 
@@ -52,43 +59,59 @@ pub fn Simulator.advance(edit self, uptime: Duration) {
   while @next_event() is some(due) and due <= uptime {
     @board.advance(due)
     if @measurement is some(measurement) and measurement.ends == due {
-      @board.record_reading(measurement.voice, measurement.reading)
+      deliver(edit @board, measurement)
       @measurement = none
     }
 
-    @connect_counter()
+    connect_counter(edit @board, edit @measurement, @oscillators, @warm_up)
   }
 
   @board.advance(uptime)
 }
 
-// Keeps the counter on the voice that's being calibrated, and drops an interrupted measurement.
-fn Simulator.connect_counter(edit self) {
-  @board.start_calibration()
-  for index, voice in @board.voices {
-    :calibrating(calibration) = voice.activity else continue
-    if @measurement?.voice == index { return }
-    reading = counter.measure(@frequency(index, calibration.control), calibration.note())
-    ends = @board.uptime + reading.takes
-    @measurement = Measurement { voice: index, reading: reading.error, ends }
-    return
-  }
+// The only way that a reading reaches the firmware, as a claim in main.stet makes sure.
+fn deliver(edit board: Board, measurement: Measurement) {
+  proved require board.is_waiting_for(measurement.probe)
 
-  @measurement = none
+  board.record_reading(measurement.probe.voice, measurement.reading)
+}
+
+// Keeps the counter on the voice that's being calibrated, and drops an interrupted measurement.
+// It takes the Simulator's fields, because the Simulator's claim doesn't hold until it returns.
+fn connect_counter(
+  edit board: Board,
+  edit measurement: Measurement?,
+  oscillators: [Oscillator],
+  warm_up: WarmUpTime,
+) {
+  board.start_calibration()
+  wanted = board.probe()
+  if measurement?.probe == wanted { return }
+  measurement = wanted.map(probe => measure(probe, oscillators[probe.voice], warm_up, board.uptime))
+}
+
+fn measure(
+  probe: Probe,
+  oscillator: Oscillator,
+  warm_up: WarmUpTime,
+  now: Duration,
+) -> Measurement {
+  frequency = oscillator.frequency(probe.control, warmth_after(now, warm_up), now)
+  reading = counter.measure(frequency, probe.note)
+  Measurement { probe, reading: reading.error, ends: now + reading.takes }
 }
 
 // From 0 at power-on toward 1.
-pub fn Simulator.warmth(self) -> F64 {
-  1.0 - (-@board.uptime.float_seconds() / @warm_up.float_seconds()).exp()
+pub fn Simulator.warmth(self) -> F64 { warmth_after(@board.uptime, @warm_up) }
+
+fn warmth_after(uptime: Duration, warm_up: WarmUpTime) -> F64 {
+  1.0 - (-uptime.float_seconds() / warm_up.float_seconds()).exp()
 }
 
 // What a perfect tuner would show for the voice's note, or none if there's nothing to hear.
 pub fn Simulator.pitch_error(self, index: Size) -> PitchError? {
   voice = @board.voices[index]
   note = try voice.note()
-  pitch.error(try @frequency(index, voice.corrections.control(note)), note)
-}
-
-fn Simulator.frequency(self, index: Size, control: Control) -> F64? {
-  @oscillators[index].frequency(control, @warmth(), @board.uptime)
+  control = voice.corrections.control(note)
+  pitch.error(try @oscillators[index].frequency(control, @warmth(), @board.uptime), note)
 }

@@ -78,6 +78,46 @@ test "an interrupted calibration starts again once its note has ended" {
   expect simulator.board.voices.map(voice => voice.outcome) == [:tuned, :tuned]
 }
 
+// The note is over at once, so the new calibration begins before the old one's reading was due.
+test "a calibration that's begun again tunes as if it had never been interrupted" (
+  seed: Int,
+  moment: u8,
+) {
+  var interrupted = Simulator(Design { voices: 1, seed, release: 0s, warm_up: 5m })
+  var fresh = copy interrupted
+  interrupted.tune(0)
+  interrupted.wait(2ms * moment)
+  _ = interrupted.play(60)
+  expect interrupted.board.voices[0].outcome is :interrupted
+  interrupted.operate((edit board) => board.leave(ann))
+  fresh.advance(interrupted.board.uptime)
+  fresh.tune(0)
+
+  for _ in 0..200 {
+    interrupted.wait(10ms)
+    fresh.wait(10ms)
+    expect interrupted.board.voices[0].activity == fresh.board.voices[0].activity
+  }
+
+  expect interrupted.board.voices[0].corrections == fresh.board.voices[0].corrections
+  expect interrupted.worst_error() <= 3 * cent
+}
+
+test "a reading is dropped even if its calibration is interrupted and begun again in one action" {
+  var simulator = Simulator(Design { voices: 1, seed: 1, release: 0s, warm_up: 5m })
+  simulator.set_condition(0, :dead)
+  simulator.tune(0)
+  simulator.set_condition(0, :healthy)
+  simulator.operate((edit board) => {
+    _ = board.press(60, ann)
+    _ = board.release(60)
+    board.advance(board.uptime)
+  })
+
+  simulator.wait(500ms)
+  expect simulator.board.voices[0].failures == 0
+}
+
 test "time has the same effect in one step as in many" (steps: List<u8>) {
   var stepped = powered_on(3, 1)
   _ = stepped.play(60)
