@@ -267,11 +267,19 @@ pub fn Board.leave(edit self, caller: Caller) {
 
 // When the next released note will fall silent.
 pub fn Board.next_fade_end(self) -> Duration? {
+  claim every voice in @voices {
+    if voice.activity is :fading(_, ends) { result is some(first) and first <= ends }
+  }
+
   @voices.filter_map(voice => if voice.activity is :fading(_, ends) { ends } else { none }).min()
 }
 
 pub fn Board.advance(edit self, uptime: Duration) {
   claim @uptime == uptime
+  claim every i, was in old @voices {
+    (was.activity is :fading(_, ends) and ends <= uptime) or identical(@voices[i], was)
+  }
+
   claim every voice in @voices {
     if voice.activity is :fading(_, ends) { ends > uptime }
   }
@@ -406,7 +414,7 @@ spec fn is_let_go(activity: Activity, note: Note, pedal: Caller?, fade_end: Dura
 }
 
 // Whatever could be heard before goes on, from the same table.
-spec fn keeps_playing(before: [Voice], after: [Voice]) -> Bool {
+pub spec fn keeps_playing(before: [Voice], after: [Voice]) -> Bool {
   after.size == before.size and every i, was in before {
     if was.is_sounding() {
       after[i].activity == was.activity and after[i].corrections == was.corrections

@@ -1,11 +1,52 @@
 // Carries out each request. Nothing here waits.
-import ./board { Board }
+import ./board { Board, keeps_playing }
 import ./protocol { Reply, Request }
 import ./simulator { Simulator }
 import ./status { Status }
 import ./voice { Caller }
 
 pub fn run(edit simulator: Simulator, caller: Caller, request: Request) -> Reply {
+  // No request changes a table, a count of failures or a retirement. Only readings do.
+  claim every i, was in (old simulator.board).voices {
+    simulator.board.voices[i].corrections == was.corrections
+      and simulator.board.voices[i].failures == was.failures
+      and simulator.board.voices[i].is_retired() == was.is_retired()
+  }
+
+  // Only the keys and the pedal affect what can be heard.
+  claim if request is not :press(_) | :release(_) | :set_pedal(_) {
+    keeps_playing((old simulator.board).voices, simulator.board.voices)
+      and simulator.board.pedal_holder == (old simulator.board).pedal_holder
+  }
+
+  // A note is held on the voice that the reply names, for the caller that pressed it.
+  claim if request is :press(note) {
+    if (old simulator.board).voices.all(voice => voice.is_retired()) {
+      result is :refused(:no_voice_left)
+    } else {
+      result is :pressed(played, given, _)
+        and played == note
+        and given.voice < simulator.board.voices.size
+        and simulator.board.voices[given.voice].activity == :held(note, caller)
+    }
+  }
+
+  claim if request is :release(note) {
+    every voice in simulator.board.voices { not voice.is_holding(note) }
+  }
+
+  claim if request is :set_pedal(is_down) {
+    simulator.board.pedal_holder == if is_down { caller } else { none }
+  }
+
+  claim if request is :tune_all {
+    every voice in simulator.board.voices { voice.needs_tuning or voice.is_retired() }
+  }
+
+  claim if request is :tune_voice(index) and index < simulator.board.voices.size {
+    simulator.board.voices[index].needs_tuning or simulator.board.voices[index].is_retired()
+  }
+
   match request {
     :get_status => :status(Status.of(simulator))
     :press(note) => {

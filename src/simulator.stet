@@ -3,7 +3,8 @@ import random
 import ./board { Board, Probe, VoiceCount }
 import ./counter
 import ./oscillator { Condition, Oscillator }
-import ./pitch { Control, PitchError }
+import ./pitch { PitchError }
+import ./voice { Voice }
 
 pub type ReleaseTime = Duration where it >= 0s, "can't be negative"
 pub type WarmUpTime = Duration where it > 0s, "has to be more than 0s"
@@ -19,6 +20,9 @@ pub type Simulator {
   warm_up: WarmUpTime,
   measurement: Measurement? = none,
 }
+  // A silent voice that needs tuning is never kept waiting while the counter is idle.
+  claim @measurement is not none or every voice in @board.voices { not voice.is_ready_to_tune() }
+
   // The counter measures just what the firmware is waiting for, and is only idle if there's
   // nothing.
   claim if @measurement is some(measurement) {
@@ -50,23 +54,62 @@ pub fn Simulator.set_condition(edit self, index: Size, condition: Condition) {
 
 // The uptime at which something next happens by itself.
 pub fn Simulator.next_event(self) -> Duration? {
+  claim every voice in @board.voices {
+    if voice.activity is :fading(_, ends) { result is some(due) and due <= ends }
+  }
+
+  claim if @measurement is some(measurement) { result is some(due) and due <= measurement.ends }
+
   [@board.next_fade_end(), @measurement?.ends].filter_map(time => time).min()
 }
 
 // Lets time pass until the board has been on for `uptime`. Each event happens at its own time, so
 // the result doesn't depend on how often this is called.
 pub fn Simulator.advance(edit self, uptime: Duration) {
-  while @next_event() is some(due) and due <= uptime {
-    @board.advance(due)
-    if @measurement is some(measurement) and measurement.ends == due {
-      deliver(edit @board, measurement)
-      @measurement = none
-    }
+  claim @board.uptime == uptime and has_no_overdue_fade(@board)
 
-    connect_counter(edit @board, edit @measurement, @oscillators, @warm_up)
+  // However many calibrations come and go meanwhile, time ends no note but those that fade out.
+  claim keeps_lasting_notes((old @board).voices, @board.voices, uptime)
+  claim @board.pedal_holder == (old @board).pedal_holder
+
+  while @next_event() is some(due) and due <= uptime {
+    invariant keeps_lasting_notes((old @board).voices, @board.voices, uptime)
+    invariant @board.pedal_holder == (old @board).pedal_holder
+
+    @step_to(due)
   }
 
-  @board.advance(uptime)
+  @step_to(uptime)
+}
+
+fn Simulator.step_to(edit self, now: Duration) {
+  claim @board.uptime == now and @board.pedal_holder == (old @board).pedal_holder
+  claim keeps_lasting_notes((old @board).voices, @board.voices, now)
+  claim has_no_overdue_fade(@board)
+
+  @board.advance(now)
+  if @measurement is some(measurement) and measurement.ends == now {
+    deliver(edit @board, measurement)
+    @measurement = none
+  }
+
+  connect_counter(edit @board, edit @measurement, @oscillators, @warm_up)
+}
+
+spec fn has_no_overdue_fade(board: Board) -> Bool {
+  every voice in board.voices {
+    if voice.activity is :fading(_, ends) { ends > board.uptime }
+  }
+}
+
+// Each note that should still be heard at `uptime` goes on, from the same table, and no other does.
+spec fn keeps_lasting_notes(before: [Voice], after: [Voice], uptime: Duration) -> Bool {
+  after.size == before.size and every i, was in before {
+    has_faded = was.activity is :fading(_, ends) and ends <= uptime
+    if after[i].is_sounding() or (was.is_sounding() and not has_faded) {
+      after[i].activity == was.activity and after[i].corrections == was.corrections
+    }
+  }
 }
 
 // The only way that a reading reaches the firmware, as a claim in main.stet makes sure.
