@@ -81,6 +81,8 @@ is always busy while a voice is being calibrated. What the counter reads is only
   fast it warms.
 - A calibration tells good readings from bad, and a dead, stuck or unstable voice is retired at its
   third failure.
+- In random sessions of notes, tuning and faults, only a success changes a table, a voice only fails
+  a calibration during which it was broken, and any other that finishes is within three cents.
 - The order in which notes are cut off, against a model of the keyboard.
 - The oscillators and the counter, and that each request reaches the right part of the firmware.
 - The frames, watching, callers that act at once, dropped connections and shutdown.

@@ -1,9 +1,13 @@
-// Plays long random sessions, and compares the notes that sound with a model of the keyboard.
+// Plays long random sessions, and compares the notes that sound with a model of the keyboard. They
+// also check what becomes of each voice's table.
 import random
+import ./calibration { Failure }
+import ./correction { CorrectionTable }
 import ./oscillator { Condition }
 import ./pitch { Note }
 import ./simulator { Design }
 import ./status { VoiceState }
+import ./voice { Outcome, Voice }
 
 // The model knows nothing of voices or tuning, since neither should change what a player hears.
 data Sound { note: Note, state: VoiceState, holder: Int, fade_left: Duration = 1s }
@@ -116,6 +120,67 @@ test "tuning and faults never change which notes sound, until a voice is retired
   for voice in Status.of(simulator).voices {
     expect voice.state is :silent | :retired and not voice.needs_tuning
   }
+}
+
+// How far out the voice's worst note would be, if it were played now.
+fn worst_error(simulator: Simulator, index: Size) -> Int {
+  var worst = 0
+  for note in 0..128 {
+    control = simulator.board.voices[index].corrections.control(note)
+    hertz =
+      simulator.oscillators[index].frequency(control, simulator.warmth(), simulator.board.uptime)
+    worst = max(worst, pitch.error(hertz else panic("it's dead"), note).abs())
+  }
+
+  worst
+}
+
+// Checks what one step did to a voice. It's suspect if it was broken at any time in the
+// calibrations that the step ran.
+fn check_tuning(was: Voice, simulator: Simulator, index: Size, is_suspect: Bool) {
+  now = simulator.board.voices[index]
+  was_just_tuned = was.needs_tuning and not now.needs_tuning and not now.is_retired()
+  if was_just_tuned {
+    expect now.outcome is :tuned and now.failures == 0
+    if not is_suspect { expect worst_error(simulator, index) <= 3 * pitch.cent }
+  } else {
+    expect now.corrections == was.corrections
+    expect now.failures == was.failures or (is_suspect and now.failures > was.failures)
+  }
+
+  expect now.is_retired() == (was.is_retired() or now.failures == 3)
+}
+
+// Returns how the calibrations ended, of voices that already had a table of their own to lose.
+fn play_tuning_session(seed: Int) -> List<Outcome> {
+  var rng = random.new(seed), keyboard = Keyboard {}, endings = List<Outcome>()
+  var simulator = Simulator(Design { voices: 1 + rng.below(4), seed, release: 1s, warm_up: 5m })
+  var suspects = List.filled(simulator.board.voices.size, false)
+  for _ in 0..300 {
+    before = copy simulator.board.voices
+    take_random_step(edit simulator, edit keyboard, edit rng)
+    for index, now in simulator.board.voices {
+      was = before[index]
+      is_broken = simulator.oscillators[index].condition is not :healthy
+      check_tuning(was, simulator, index, is_broken or suspects[index])
+      suspects[index] = is_broken or (suspects[index] and now.is_calibrating())
+      if was.is_calibrating() and not now.is_calibrating() {
+        if was.corrections != CorrectionTable.untuned() { endings.push_unique(now.outcome) }
+      }
+    }
+  }
+
+  endings
+}
+
+test "only a success changes a table, and only a broken voice fails or is retired" (seed: Int) {
+  _ = play_tuning_session(seed)
+}
+
+test "the sessions reach each way that a tuned voice's next calibration can end" {
+  endings = List.filled_by(100, seed => play_tuning_session(seed)).join([])
+  expect endings.has(:tuned) and endings.has(:interrupted)
+  for failure in Failure.all { expect endings.has(:failed(failure)) }
 }
 
 test "any frame is either malformed or answered, and a refusal changes nothing" (fields: [u8; 2]) {

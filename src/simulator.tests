@@ -169,3 +169,14 @@ test "a voice that recovers before its third failure is tuned" {
   simulator.wait(3s)
   expect simulator.board.voices[0].outcome is :tuned
 }
+
+// The firmware can't know of the repair. NOTES.md asks the owner about this.
+test "a repair doesn't save the calibration whose reading is already being taken" {
+  var simulator = powered_on(1, 1)
+  simulator.set_condition(0, :dead)
+  simulator.tune(0)
+  simulator.wait(1200ms)
+  simulator.set_condition(0, :healthy)
+  simulator.wait(3s)
+  expect simulator.board.voices[0].is_retired()
+}
