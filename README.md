@@ -85,6 +85,8 @@ is always busy while a voice is being calibrated. What the counter reads is only
   a calibration during which it was broken, and any other that finishes is within three cents.
 - The order in which notes are cut off, against a model of the keyboard.
 - The oscillators and the counter, and that each request reaches the right part of the firmware.
-- The frames, watching, callers that act at once, dropped connections and shutdown.
+- A caller's notes and pedal are let go when it hangs up, is reset, sends a malformed frame, takes
+  over 10 s on a frame or is dropped for not reading.
+- The frames, watching, callers that act at once and shutdown.
 
 Indexes and arithmetic that aren't proved safe are checked at run time.

@@ -1,6 +1,7 @@
 // These tests run the real main on a simulated network and clock. They spell out the bytes of
 // PROTOCOL.md, and don't use the server's own encoder.
 import cursor
+import net
 import tasks
 import server/scenarios { checkpoint, close, send_sigterm, wait, write_bytes, write_bytes_until }
 
@@ -98,14 +99,92 @@ test "a fade takes as long as --release says" {
   })
 }
 
-test "a caller's notes and pedal are let go, however its connection ends" {
-  with_board(2, () => {
-    _ = ask("a", [0x02, 60])
-    _ = ask("b", [0x02, 64])
-    _ = ask("a", [0x04, 1])
-    if each(true, false) { close("a") } else { expect ask("a", [0x7F]) == [0xFF, 1] }
+const note_and_pedal: List<u8> = frame([0x02, 60]) + frame([0x04, 1])
+
+fn is_pedal_down() -> Bool { ask("observer", [0x01])[2] == 1 }
+
+fn is_still_holding() -> Bool { states()[..2] == [:held, :held] and is_pedal_down() }
+
+// In `visit`, a caller sends `note_and_pedal`, and later loses its connection. A bystander's note
+// has to outlast that.
+fn check_let_go(voices: Int = 2, visit: fn()) {
+  with_board(voices, () => {
+    _ = ask("bystander", [0x02, 64])
+    visit()
     wait(1s)
-    expect states() == [:silent, :held]
+    expect states()[..2] == [:held, :silent] and not is_pedal_down()
+  })
+}
+
+test "a caller's notes and pedal are let go when it hangs up, even in the middle of a frame" {
+  check_let_go(() => {
+    rest: List<u8> = each([], [0, 2, 0x02])
+    _ = write_bytes("a", note_and_pedal + rest, 1s)
+    expect is_still_holding()
+    close("a")
+  })
+}
+
+test "a caller's notes and pedal are let go after a malformed frame" {
+  check_let_go(() => {
+    _ = write_bytes("a", note_and_pedal, 1s)
+    expect is_still_holding()
+    expect ask("a", [0x7F]) == [0xFF, 1]
+  })
+}
+
+test "a caller's notes and pedal are let go when its connection is reset" {
+  check_let_go(() => {
+    socket = net.connect("127.0.0.1", 8090)
+    expect Net.write(socket.id(), note_and_pedal) is :sent
+    wait(1s)
+    expect is_still_holding()
+    Net.reset_on_close(socket.id())
+    Net.close(socket.id())
+  })
+}
+
+test "a caller's notes and pedal are let go when a frame takes over 10 s, even if it trickles in" {
+  check_let_go(() => {
+    _ = write_bytes("a", note_and_pedal, 1s)
+    for byte in [u8(0), 3, 0x08] { expect write_bytes("a", [byte], 3s).bytes().is_empty() }
+    expect is_still_holding()
+    reply = write_bytes("a", [0], 1500ms)
+    expect reply.bytes() == frame([0xFF, 4]) and reply.is_closed()
+  })
+}
+
+// Each of these changes the status, and takes 100 ms.
+fn make_news(times: Int) {
+  for turn in 0..times { _ = ask("bystander", [0x08, 0, u8(1 - turn % 2)]) }
+}
+
+test "a watcher is let go when a frame takes over 10 s, however much it's sent meanwhile" {
+  check_let_go(() => {
+    _ = write_bytes("a", note_and_pedal + frame([0x09]) + [0], 1s)
+    make_news(90)
+    expect is_still_holding()
+    make_news(10)
+    expect write_bytes("a", [], 1s).bytes().ends_with(frame([0xFF, 4]))
+  })
+}
+
+test "a caller is let go when its connection is full and it has read nothing for 60 s" {
+  check_let_go(voices: 64, () => {
+    socket = net.connect("127.0.0.1", 8090)
+    if each(true, false) {
+      many_requests = List.filled(200, frame([0x01])).join([])
+      expect Net.write(socket.id(), note_and_pedal + many_requests) is :sent
+    } else {
+      expect Net.write(socket.id(), note_and_pedal + frame([0x09])) is :sent
+      make_news(110)  // The last few of these don't fit.
+    }
+
+    wait(57s)
+    expect is_still_holding()
+    wait(4s)
+    expect not is_pedal_down()
+    Net.close(socket.id())
   })
 }
 
