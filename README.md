@@ -87,6 +87,6 @@ is always busy while a voice is being calibrated. What the counter reads is only
 - The oscillators and the counter, and that each request reaches the right part of the firmware.
 - A caller's notes and pedal are let go when it hangs up, is reset, sends a malformed frame, takes
   over 10 s on a frame or is dropped for not reading.
-- The frames, watching, callers that act at once and shutdown.
+- The frames, watching, callers that act at once, a full server and shutdown.
 
 Indexes and arithmetic that aren't proved safe are checked at run time.

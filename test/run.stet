@@ -1,5 +1,5 @@
-// Runs the built server at its largest size, with real sockets and the real clock. The program's
-// path is in PROGRAM, and a free port is in PORT.
+// Runs the built server at its largest size and when it's full, with real sockets and the real
+// clock. The program's path is in PROGRAM, and a free port is in PORT.
 import exec
 import net
 import settings
@@ -9,6 +9,7 @@ import server/listener { Connection }
 
 const voice_count = 64
 const record_size = 10
+const max_files = 256
 
 fn send(edit connection: Connection, request: [u8]) {
   connection.send(concat([u16(request.size).be_bytes(), request]))
@@ -74,22 +75,66 @@ fn check_pipelining(port: net.Port) {
   }
 }
 
-fn main() {
-  program = Env.get("PROGRAM") else panic("PROGRAM isn't set")
-  port = settings.port("PORT") else panic("PORT isn't set")
-  command = exec.any_program(program, ["--listen", "127.0.0.1:{port}", "--voices", "{voice_count}"])
+// Callers keep coming until the server, which has only `max_files` descriptors, turns one away.
+fn check_full(port: net.Port) {
+  first = net.connect("127.0.0.1", port)
+  var player = listener.wrap_outgoing(first.id(), 30s)
+  _ = ask(edit player, [0x02, 60])
+
+  var sockets = List<net.Conn>()
+  loop {
+    if sockets.size == max_files { panic("nobody was turned away") }
+    socket = net.connect("127.0.0.1", port)
+    var caller = listener.wrap_outgoing(socket.id(), 30s)
+    reply = ask(edit caller, [0x01])
+    if reply == [0xFF, 2] {
+      _ = caller.read_exact(1) catch :closed { break }
+      panic("the connection went on after GOODBYE")
+    }
+
+    if reply[0] != 0x81 { panic("a caller got neither a STATUS nor GOODBYE 2") }
+    sockets.push(socket)
+  }
+
+  if ask(edit player, [0x01])[4..6] != [1, 60] { panic("the crowd ended a held note") }
+
+  // A real reset lets go of the player's note, and makes room for one more caller.
+  var editor = listener.wrap_outgoing(sockets[0].id(), 30s)
+  _ = ask(edit editor, [0x09])
+  Net.reset_on_close(first.id())
+  Net.close(first.id())
+  watch_until(edit editor, record => record[0] == 0)
+  last = net.connect("127.0.0.1", port)
+  var newcomer = listener.wrap_outgoing(last.id(), 30s)
+  if ask(edit newcomer, [0x01])[0] != 0x81 { panic("the player's place wasn't given up") }
+}
+
+fn with_server<E>(command: exec.Command, checks: fn() fails E) {
   :started(server) = exec.start(command, exec.Start { output: :pipe, error: :inherit })
     else panic("the server didn't start")
   if Exec.stream(server, :output)?.next() is none { panic("the server didn't start") }
 
-  check_tuning(port)
-  check_crowd(port)
-  check_pipelining(port)
-  check_nothing_hangs(port)
+  checks()
 
   // On Windows, :term is a kill.
   stopped = exec.stop(server, :term, 10s)
   if stopped is not :exited(0) and Process.system() is not :windows {
     panic("the server didn't stop cleanly")
   }
+}
+
+fn main() {
+  program = Env.get("PROGRAM") else panic("PROGRAM isn't set")
+  port = settings.port("PORT") else panic("PORT isn't set")
+  options: List<Text> = ["--listen", "127.0.0.1:{port}", "--voices", "{voice_count}"]
+  with_server(exec.any_program(program, options), () => {
+    check_tuning(port)
+    check_crowd(port)
+    check_pipelining(port)
+    check_nothing_hangs(port)
+  })
+
+  if Process.system() is :windows { return }  // It has no ulimit.
+  limited: List<Text> = ["-c", "ulimit -n {max_files} && exec \"$@\"", "sh", copy Str(program)]
+  with_server(exec.any_program("sh", limited + options), () => check_full(port))
 }
