@@ -58,6 +58,9 @@ The server closes the connection after GOODBYE. A request is malformed if its ki
 size is wrong, or a field is outside the range given here. A caller may stay silent between frames
 for as long as it likes, but is dropped if its connection is full and it reads nothing for 60 s.
 
+A caller that's dropped in that way gets no GOODBYE. Nor does a connection that begins with an HTTP
+request line, or as TLS or STUN does: it's just closed, so that a web page can't play the board.
+
 ## A voice record
 
 | Bytes | Field | Values |

@@ -323,6 +323,14 @@ test "a malformed frame ends the connection, and what follows it is ignored" {
   })
 }
 
+test "a connection that begins as HTTP does is closed with no GOODBYE, and plays nothing" {
+  with_board(1, () => {
+    reply = write_bytes("a", concat(["POST / HTTP/1.1\r\n\r\n", frame([0x02, 60])]), 1s)
+    expect reply.bytes().is_empty() and reply.is_closed()
+    expect states() == [:silent]
+  })
+}
+
 test "a caller may be silent between frames, but not in the middle of one" {
   with_board(1, () => {
     _ = ask("a", [0x01])
