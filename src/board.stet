@@ -260,7 +260,17 @@ pub fn Board.leave(edit self, caller: Caller) {
   }
 
   if @pedal_holder == caller { @lift_pedal() }
+  spec before = @voices  // The proof is slow without this and the invariant.
   for index in 0..@voices.size {
+    // So far, only the caller's own keys have come up.
+    invariant every i, was in before {
+      if i < index and was.activity is :held(note, holder) and holder == caller {
+        is_let_go(@voices[i].activity, note, @pedal_holder, @uptime + @release_time)
+      } else {
+        @voices[i].activity == was.activity
+      }
+    }
+
     if @voices[index].activity is :held(note, holder) and holder == caller { _ = @release(note) }
   }
 }

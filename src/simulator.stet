@@ -72,12 +72,7 @@ pub fn Simulator.advance(edit self, uptime: Duration) {
   claim keeps_lasting_notes((old @board).voices, @board.voices, uptime)
   claim @board.pedal_holder == (old @board).pedal_holder
 
-  while @next_event() is some(due) and due <= uptime {
-    invariant keeps_lasting_notes((old @board).voices, @board.voices, uptime)
-    invariant @board.pedal_holder == (old @board).pedal_holder
-
-    @step_to(due)
-  }
+  while @next_event() is some(due) and due <= uptime { @step_to(due) }
 
   @step_to(uptime)
 }
