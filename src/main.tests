@@ -3,7 +3,9 @@
 import cursor
 import net
 import tasks
-import server/scenarios { checkpoint, close, send_sigterm, wait, write_bytes, write_bytes_until }
+import server/scenarios {
+  checkpoint, close, send_sigterm, start, wait, write_bytes, write_bytes_until,
+}
 
 with scenarios
 
@@ -48,6 +50,23 @@ test "a note's pitch error is reported when it's pressed, and as it drifts" {
     status = ask("a", [0x01])
     expect status[..6] == [0x81, 63, 0, 1, 1, 60]
     expect 300 < signed_at(status, 6) - cold < 1600
+  })
+}
+
+test "--warm-up and --seed reach the board" {
+  scenarios.run(main, settings: ["--listen", "127.0.0.1:8090", "--warm-up", "1m"], () => {
+    wait(1m)
+    expect ask("a", [0x01])[1] == 63
+
+    // Each board has settled by the time that it's played, so only its parts can differ.
+    errors = ["1", "1", "2"].map(seed => {
+      close("a")
+      start(["--listen", "127.0.0.1:8090", "--warm-up", "1ms", "--seed", seed])
+      wait(1s)
+      signed_at(ask("a", [0x02, 60]), 4)
+    })
+
+    expect errors[0] == errors[1] and errors[0] != errors[2]
   })
 }
 
