@@ -102,10 +102,12 @@ pub type Board {
     }
   }
 
-  // Only a reading can change a table, or count for or against a voice.
+  // Only a reading can change a table, count for or against a voice, or settle a request.
   claim every method except [record_reading] {
     every i, was in old @voices {
-      @voices[i].corrections == was.corrections and @voices[i].failures == was.failures
+      @voices[i].corrections == was.corrections
+        and @voices[i].failures == was.failures
+        and (@voices[i].needs_tuning or not was.needs_tuning)
     }
   }
 
