@@ -61,32 +61,42 @@ whatever the counter reads.
 - A table changes only when its voice's calibration finishes. One that fails or is interrupted
   leaves the old table, and the next starts with no readings.
 - A calibration only finishes if each of its 12 points read within a cent, twice in a row, at the
-  control number that the new table holds for it. It ends within 192 readings.
+  control number that the new table holds for it. It finishes or fails within 192 readings. That a
+  healthy voice's does finish, and that the notes between the points are in tune, is only tested.
 - A note never plays on two voices.
 - A press gets a voice unless they're all retired. It cuts off no note while a working voice is
   silent, and no held note while there's a released one.
 - A released note isn't left held, nothing is sustained while the pedal is up, and a caller that the
   board is told has left holds no key or pedal. Noticing that it has left is only tested.
-- One voice is calibrated at a time. A request for tuning stands until the voice is tuned or retired.
+- One voice is calibrated at a time, and a request for tuning stands until it's tuned or retired.
 - A voice is retired when three calibrations have failed since one last succeeded, and at no other
   time. It then stays retired.
 
-In src/simulator.stet, a reading only reaches the calibration that it was taken for, and the counter
-is always busy while a voice is being calibrated. What the counter reads is only tested.
+These hold of the firmware as it's wired up, in src/simulator.stet and src/commands.stet.
+
+- A reading only reaches the calibration that it was taken for, and the counter is never idle while
+  a silent voice needs tuning. That it reads the right oscillator, and reads it well, is only tested.
+- As time passes, every fade that's due ends, and no other note or its table changes. That the
+  board's time follows the real clock is only tested.
+- PRESS holds the note on the voice that its reply names, RELEASE leaves it unheld, SET_PEDAL moves
+  the pedal, and a request for tuning marks each working voice that it names. No other request
+  changes which notes sound, and none by itself changes a table or retires a voice. These proofs
+  begin at a decoded request and end at a reply that's yet to be encoded.
 
 ## What's only tested
 
 - Tuning a healthy voice takes under two seconds and puts all 128 notes within three cents, at the
-  default warm-up, even if an earlier try was interrupted. A healthy voice isn't retired, however
-  fast it warms.
-- A calibration tells good readings from bad, and a dead, stuck or unstable voice is retired at its
-  third failure.
+  default warm-up, even if an earlier try was interrupted. A voice that was never broken isn't
+  retired, however fast it warms.
+- A dead, stuck or unstable voice fails its calibrations, and the status says why.
 - In random sessions of notes, tuning and faults, only a success changes a table, a voice only fails
   a calibration during which it was broken, and any other that finishes is within three cents.
-- The order in which notes are cut off, against a model of the keyboard.
-- The oscillators and the counter, and that each request reaches the right part of the firmware.
+- The order in which notes are cut off, and the reply that names them, against a model of the
+  keyboard.
+- The oscillators, the counter, the pitch errors and the options.
 - A caller's notes and pedal are let go when it hangs up, is reset, sends a malformed frame, takes
   over 10 s on a frame or is dropped for not reading.
 - The frames, watching, callers that act at once, a full server and shutdown.
 
-Indexes and arithmetic that aren't proved safe are checked at run time.
+Indexes and arithmetic that aren't proved safe are checked at run time. A caller whose machine
+vanishes without closing its connection is left to TCP keepalive, which isn't tested.
