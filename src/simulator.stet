@@ -74,7 +74,7 @@ pub fn Simulator.advance(edit self, uptime: Duration) {
 
   while @next_event() is some(due) and due <= uptime { @step_to(due) }
 
-  @step_to(uptime)
+  @board.advance(uptime)  // Nothing else is due, so the counter needs no attention.
 }
 
 fn Simulator.step_to(edit self, now: Duration) {
