@@ -170,13 +170,24 @@ test "a voice that recovers before its third failure is tuned" {
   expect simulator.board.voices[0].outcome is :tuned
 }
 
-// The firmware can't know of the repair. NOTES.md asks the owner about this.
-test "a repair doesn't save the calibration whose reading is already being taken" {
+test "a voice that's repaired during its third calibration is tuned, and not retired" {
   var simulator = powered_on(1, 1)
   simulator.set_condition(0, :dead)
   simulator.tune(0)
   simulator.wait(1200ms)
   simulator.set_condition(0, :healthy)
   simulator.wait(3s)
-  expect simulator.board.voices[0].is_retired()
+  expect simulator.board.voices[0].outcome is :tuned
+}
+
+// By the time of the repair, this oscillator's lowest point has twice read in tune by luck.
+test "a repaired voice's table has no point that was found while it was unstable" {
+  var simulator = powered_on(1, 25)
+  simulator.set_condition(0, :unstable)
+  simulator.tune(0)
+  simulator.wait(5860ms)
+  simulator.set_condition(0, :healthy)
+  simulator.wait(2s)
+  expect simulator.board.voices[0].outcome is :tuned
+  expect simulator.worst_error() <= 3 * cent
 }
