@@ -135,17 +135,17 @@ fn worst_error(simulator: Simulator, index: Size) -> Int {
   worst
 }
 
-// Checks what one step did to a voice. It's suspect if it was broken at any time in the
-// calibrations that the step ran.
-fn check_tuning(was: Voice, simulator: Simulator, index: Size, is_suspect: Bool) {
+// Checks what one step did to a voice.
+fn check_tuning(was: Voice, simulator: Simulator, index: Size) {
   now = simulator.board.voices[index]
+  is_broken = simulator.oscillators[index].condition is not :healthy
   was_just_tuned = was.needs_tuning and not now.needs_tuning and not now.is_retired()
   if was_just_tuned {
     expect now.outcome is :tuned and now.failures == 0
-    if not is_suspect { expect worst_error(simulator, index) <= 3 * pitch.cent }
+    expect not is_broken and worst_error(simulator, index) <= 3 * pitch.cent
   } else {
     expect now.corrections == was.corrections
-    expect now.failures == was.failures or (is_suspect and now.failures > was.failures)
+    expect now.failures == was.failures or (is_broken and now.failures > was.failures)
   }
 
   expect now.is_retired() == (was.is_retired() or now.failures == 3)
@@ -155,15 +155,12 @@ fn check_tuning(was: Voice, simulator: Simulator, index: Size, is_suspect: Bool)
 fn play_tuning_session(seed: Int) -> List<Outcome> {
   var rng = random.new(seed), keyboard = Keyboard {}, endings = List<Outcome>()
   var simulator = Simulator(Design { voices: 1 + rng.below(4), seed, release: 1s, warm_up: 5m })
-  var suspects = List.filled(simulator.board.voices.size, false)
   for _ in 0..300 {
     before = copy simulator.board.voices
     take_random_step(edit simulator, edit keyboard, edit rng)
     for index, now in simulator.board.voices {
       was = before[index]
-      is_broken = simulator.oscillators[index].condition is not :healthy
-      check_tuning(was, simulator, index, is_broken or suspects[index])
-      suspects[index] = is_broken or (suspects[index] and now.is_calibrating())
+      check_tuning(was, simulator, index)
       if was.is_calibrating() and not now.is_calibrating() {
         if was.corrections != CorrectionTable.untuned() { endings.push_unique(now.outcome) }
       }

@@ -20,6 +20,8 @@ pub type Simulator {
   warm_up: WarmUpTime,
   measurement: Measurement? = none,
 }
+  claim @oscillators.size == @board.voices.size
+
   // A silent voice that needs tuning is never kept waiting while the counter is idle.
   claim @measurement is not none or every voice in @board.voices { not voice.is_ready_to_tune() }
 
@@ -30,6 +32,21 @@ pub type Simulator {
   } else {
     every voice in @board.voices { not voice.is_calibrating() }
   }
+
+  // A voice is never judged by how its oscillator used to be. No calibration, and so no reading,
+  // outlasts a break or a repair.
+  claim every method {
+    @oscillators.size == old @oscillators.size and every i, was in old @oscillators {
+      if @oscillators[i].condition != was.condition {
+        has_started_over((old @board).voices[i], @board.voices[i])
+      }
+    }
+  }
+
+// If the voice is being calibrated, that's a new calibration, which has yet to be given a reading.
+spec fn has_started_over(was: Voice, now: Voice) -> Bool {
+  if now.activity is :calibrating(search) { now.since != was.since and search.history.is_empty() }
+}
 
 pub fn Simulator.new(design: Design) -> Simulator {
   var rng = random.new(design.seed)

@@ -191,3 +191,27 @@ test "a repaired voice's table has no point that was found while it was unstable
   expect simulator.board.voices[0].outcome is :tuned
   expect simulator.worst_error() <= 3 * cent
 }
+
+test "a voice that's broken or repaired during any reading is judged as it is afterward" (
+  seed: Int,
+  before: Condition,
+  after: Condition,
+) {
+  var simulator = powered_on(1, seed)
+  untuned = simulator.board.voices[0].corrections
+  simulator.set_condition(0, before)
+  simulator.tune(0)
+  while simulator.next_event() is some(due) {
+    var changed = copy simulator
+    changed.set_condition(0, after)
+    changed.wait(if after is :healthy { 2s } else { 1m })
+    voice = changed.board.voices[0]
+    if after is :healthy {
+      expect voice.outcome is :tuned and changed.worst_error() <= 3 * cent
+    } else {
+      expect voice.is_retired() and voice.corrections == untuned
+    }
+
+    simulator.advance(due)
+  }
+}
