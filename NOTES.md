@@ -8,10 +8,6 @@
   released when voices run out. It's still sounding, so its voice isn't calibrated.
 - **When is a voice "hopeless"?** After three failed calibrations in a row. It then stays retired
   until the server restarts.
-- **Is a voice that's repaired during a calibration "healthy" (rules 5 and 7)?** Only from its next
-  calibration. The firmware can't know of the repair, so readings of the broken oscillator still
-  count. They can be the third failure, which retires the voice, or on rare occasions leave a bad
-  point in its table.
 - **How close is "in tune" (rule 7)?** Within three cents, at the default warm-up. With a
   `--warm-up` of 10 s or less, a cold voice can drift further than that while it's being tuned.
 - **Does each caller have its own keyboard?** No. They share one keyboard and one pedal, as merged

@@ -24,7 +24,8 @@ Every request gets one reply, in order. You can send more requests without waiti
 | 09 | WATCH | | WATCHING |
 
 SET_CONDITION breaks or repairs a simulated oscillator, so that you can see how your editor copes.
-The board only finds out when it next calibrates that voice. A repair doesn't undo a retirement.
+The board only finds out when it next calibrates that voice. If it's doing so already, a change of
+condition interrupts that calibration. A repair doesn't undo earlier failures, or a retirement.
 
 ## Replies
 
@@ -69,6 +70,6 @@ request line, or as TLS or STUN does: it's just closed, so that a web page can't
 | 1 | note | FF if it has none |
 | 4 | pitch error | |
 | 1 | needs tuning | 1 from a request until its calibration is over, or else 0 |
-| 1 | last calibration | 0 none yet, 1 tuned, 2 interrupted by a note, 3 no signal, 4 out of range, 5 unsteady |
+| 1 | last calibration | 0 none yet, 1 tuned, 2 interrupted by a note or a change of condition, 3 no signal, 4 out of range, 5 unsteady |
 | 1 | failures | how many calibrations have failed since one last succeeded |
 | 1 | condition | 0 healthy, 1 dead, 2 stuck near middle C, 3 unstable by half a semitone |

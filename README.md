@@ -76,6 +76,8 @@ These hold of the firmware as it's wired up, in src/simulator.stet and src/comma
 
 - A reading only reaches the calibration that it was taken for, and the counter is never idle while
   a silent voice needs tuning. That it reads the right oscillator, and reads it well, is only tested.
+- No calibration goes on after its oscillator is broken or repaired, so none mixes readings from
+  before and after.
 - As time passes, every fade that's due ends, and no other note or its table changes. That the
   board's time follows the real clock is only tested.
 - PRESS holds the note on the voice that its reply names, RELEASE leaves it unheld, SET_PEDAL moves
@@ -88,9 +90,10 @@ These hold of the firmware as it's wired up, in src/simulator.stet and src/comma
 - Tuning a healthy voice takes under two seconds and puts all 128 notes within three cents, at the
   default warm-up, even if an earlier try was interrupted. A voice that was never broken isn't
   retired, however fast it warms.
-- A dead, stuck or unstable voice fails its calibrations, and the status says why.
-- In random sessions of notes, tuning and faults, only a success changes a table, a voice only fails
-  a calibration during which it was broken, and any other that finishes is within three cents.
+- A dead, stuck or unstable voice fails its calibrations, and the status says why. At the default
+  warm-up, one that's repaired at any time before it's retired gets tuned.
+- In random sessions of notes, tuning and faults, only a success changes a table, only a broken
+  voice fails a calibration, and only a healthy one finishes, within three cents.
 - The order in which notes are cut off, and the reply that names them, against a model of the
   keyboard.
 - The oscillators, the counter, the pitch errors and the options.

@@ -329,6 +329,18 @@ pub fn Board.start_calibration(edit self) {
   begin(edit @voices[index], :calibrating(Calibration()), edit @changes)
 }
 
+// If the voice is being calibrated, it goes back to wait behind the others that need tuning.
+pub fn Board.interrupt_calibration(edit self, index: Size) {
+  require index < @voices.size
+  claim keeps_playing(old @voices, @voices)
+  claim not @voices[index].is_calibrating()
+
+  edit voice = @voices[index]
+  if not voice.is_calibrating() { return }
+  voice.outcome = :interrupted
+  begin(edit voice, :silent, edit @changes)
+}
+
 // One reading that a calibration is waiting for.
 pub data Probe {
   voice: Size,

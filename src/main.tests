@@ -274,6 +274,23 @@ test "the status says why a voice was retired, and a board with none left refuse
   })
 }
 
+test "a repair interrupts just its own voice's calibration, and the next voice takes its turn" {
+  with_board(2, () => {
+    _ = ask("a", [0x08, 0, 3])
+    _ = ask("a", [0x08, 1, 3])
+    _ = ask("a", [0x06])
+    _ = ask("a", [0x08, 0, 3])  // This is no change.
+    _ = ask("a", [0x08, 1, 0])
+    expect states() == [:calibrating, :silent]
+
+    _ = ask("a", [0x08, 0, 0])
+    expect records(ask("a", [0x01]))[0][6..] == [1, 2, 0, 0]
+    expect states() == [:silent, :calibrating]
+    wait(4s)
+    for record in records(ask("a", [0x01])) { expect record[6..] == [0, 1, 0, 0] }
+  })
+}
+
 // Reads a watcher's connection for a while, and returns the voices' states from each CHANGED.
 fn changes(connection: Str, time: Duration) -> List<List<VoiceState>> {
   input = write_bytes_until(connection, [], time, _ => false).bytes()

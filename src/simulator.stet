@@ -64,9 +64,14 @@ pub fn Simulator.operate<R: Owned>(edit self, action: fn(edit Board) -> R) -> R 
   answer
 }
 
-// A measurement that has already begun isn't affected.
+// A break or a repair interrupts the voice's calibration, whose readings would no longer be true.
 pub fn Simulator.set_condition(edit self, index: Size, condition: Condition) {
+  claim @oscillators[index].condition == condition
+
+  if @oscillators[index].condition == condition { return }
   @oscillators[index].condition = condition
+  @board.interrupt_calibration(index)
+  connect_counter(edit @board, edit @measurement, @oscillators, @warm_up)
 }
 
 // The uptime at which something next happens by itself.

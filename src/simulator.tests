@@ -107,15 +107,17 @@ test "a reading is dropped even if its calibration is interrupted and begun agai
   var simulator = Simulator(Design { voices: 1, seed: 1, release: 0s, warm_up: 5m })
   simulator.set_condition(0, :dead)
   simulator.tune(0)
-  simulator.set_condition(0, :healthy)
+  simulator.wait(400ms)
   simulator.operate((edit board) => {
     _ = board.press(60, ann)
     _ = board.release(60)
     board.advance(board.uptime)
   })
 
-  simulator.wait(500ms)
+  simulator.wait(499ms)
   expect simulator.board.voices[0].failures == 0
+  simulator.wait(1ms)
+  expect simulator.board.voices[0].failures == 1
 }
 
 test "time has the same effect in one step as in many" (steps: List<u8>) {
