@@ -58,8 +58,10 @@ drift, poll with GET_STATUS.
 The server closes the connection after GOODBYE. A request is malformed if its kind is unknown, its
 size is wrong, or a field is outside the range given here. A caller may stay silent between frames
 for as long as it likes, but is dropped if its connection is full and it reads nothing for 60 s.
+It's also dropped if its machine stops answering: about 190 s after the first frame that it missed,
+or if there was none, 190 s after it was last heard from.
 
-A caller that's dropped in that way gets no GOODBYE. Nor does a connection that begins with an HTTP
+A caller that's dropped in those ways gets no GOODBYE. Nor does a connection that begins with an HTTP
 request line, or as TLS or STUN does: it's just closed, so that a web page can't play the board.
 
 ## A voice record

@@ -98,8 +98,8 @@ These hold of the firmware as it's wired up, in src/simulator.stet and src/comma
   keyboard.
 - The oscillators, the counter, the pitch errors and the options.
 - A caller's notes and pedal are let go when it hangs up, is reset, sends a malformed frame, takes
-  over 10 s on a frame or is dropped for not reading.
+  over 10 s on a frame or is dropped for not reading. So they are when its machine vanishes, but that
+  takes minutes, so only `slow/vanish.py tmp/main` tests it, on Linux and outside the gate.
 - The frames, watching, callers that act at once, a full server and shutdown.
 
-Indexes and arithmetic that aren't proved safe are checked at run time. A caller whose machine
-vanishes without closing its connection is left to TCP keepalive, which isn't tested.
+Indexes and arithmetic that aren't proved safe are checked at run time.

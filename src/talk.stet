@@ -1,5 +1,6 @@
 // Handles one connection: it reads each frame, carries out the request, and sends the reply.
 import net
+import sockets { Sockets }
 import tasks
 import server/listener
 import ./commands
@@ -13,6 +14,10 @@ pub const options: listener.Options = listener.Options {
   limits: tasks.Limits { cpu: :per_slice(10s), memory: 1 << 20 },
 }
 
+// TCP keepalive drops a caller whose machine has vanished, but only if nothing is on its way to it.
+// This covers the rest. It's as long as keepalive takes, since less would cut its probes short too.
+const unacknowledged_timeout = 190s
+
 // A watcher is only ever owed the latest status, so nothing piles up for one that reads slowly.
 type Watch = off | starting | sent(revision: Int)
 
@@ -25,6 +30,8 @@ fn Watch.has_news(self) -> Bool {
 }
 
 pub fn handle_connection(edit connection: listener.Connection) {
+  // A system that lacks this option keeps its own limit, which is no reason to refuse the caller.
+  _ = Sockets.set_option(connection.socket, :user_timeout, :time(unacknowledged_timeout))
   session = state.join()
   var watch = Watch.off
   loop {
@@ -36,7 +43,7 @@ pub fn handle_connection(edit connection: listener.Connection) {
 
     connection.mark_idle()  // A shutdown doesn't wait for a connection that is between requests.
 
-    // A player may hold a chord for any length of time. TCP keepalive drops a dead caller.
+    // A player may hold a chord for any length of time.
     _ = connection.wait_for_more_input_or(state.board_changed, forever, () => watch.has_news())
     match protocol.parse_frame(connection.buffered()) {
       :request(request, size) => {
