@@ -65,10 +65,10 @@ whatever the counter reads.
   healthy voice's does finish, and that the notes between the points are in tune, is only tested.
 - A note never plays on two voices.
 - A press gets a voice unless they're all retired. It cuts off no note while a working voice is
-  silent, and no held note while there's a released one.
+  silent, and no held note while there's a released one. It reports just the note that it cut off.
 - A released note isn't left held, nothing is sustained while the pedal is up, and a caller that the
   board is told has left holds no key or pedal. Noticing that it has left is only tested.
-- One voice is calibrated at a time, and a request for tuning stands until it's tuned or retired.
+- One voice is calibrated at a time, and only on a request, which stands until it's tuned or retired.
 - A voice is retired when three calibrations have failed since one last succeeded, and at no other
   time. It then stays retired.
 
@@ -80,10 +80,12 @@ These hold of the firmware as it's wired up, in src/simulator.stet and src/comma
   before and after.
 - As time passes, every fade that's due ends, and no other note or its table changes. That the
   board's time follows the real clock is only tested.
-- PRESS holds the note on the voice that its reply names, RELEASE leaves it unheld, SET_PEDAL moves
-  the pedal, and a request for tuning marks each working voice that it names. No other request
-  changes which notes sound, and none by itself changes a table or retires a voice. These proofs
-  begin at a decoded request and end at a reply that's yet to be encoded.
+- The only requests that end a held note are its own RELEASE, and a PRESS that reports cutting it off
+  and found no silent or released voice.
+- PRESS holds the note on the voice that its reply names, RELEASE leaves it unheld, SET_PEDAL alone
+  moves the pedal, and a request for tuning marks just the working voices that it names. Only the
+  first three change which notes sound, and no request by itself changes a table or retires a voice.
+  These proofs begin at a decoded request and end at a reply that's yet to be encoded.
 
 ## What's only tested
 
@@ -94,8 +96,7 @@ These hold of the firmware as it's wired up, in src/simulator.stet and src/comma
   warm-up, one that's repaired at any time before it's retired gets tuned.
 - In random sessions of notes, tuning and faults, only a success changes a table, only a broken
   voice fails a calibration, and only a healthy one finishes, within three cents.
-- The order in which notes are cut off, and the reply that names them, against a model of the
-  keyboard.
+- The order in which notes are cut off, against a model of the keyboard.
 - The oscillators, the counter, the pitch errors and the options.
 - A caller's notes and pedal are let go when it hangs up, is reset, sends a malformed frame, takes
   over 10 s on a frame or is dropped for not reading. So they are when its machine vanishes, but that

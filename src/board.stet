@@ -158,12 +158,20 @@ pub type Board {
     }
   }
 
+  // No voice is calibrated unasked.
+  claim every voice in @voices { voice.needs_tuning or voice.activity is not :calibrating(_) }
+  claim every method except [request_tuning] {
+    every i, was in old @voices { was.needs_tuning or not @voices[i].needs_tuning }
+  }
+
   // Nobody waits for a retired voice to be tuned.
   claim every voice in @voices { not (voice.is_retired() and voice.needs_tuning) }
 
 pub fn Board.new(voice_count: VoiceCount, release_time: Duration) -> Board {
   claim result.voices.size == voice_count and result.release_time == release_time
-  claim every voice in result.voices { voice.activity is :silent and voice.failures == 0 }
+  claim every voice in result.voices {
+    voice.activity is :silent and voice.failures == 0 and not voice.needs_tuning
+  }
 
   untuned = Voice { corrections: CorrectionTable.untuned() }
   Board { voices: List.filled(voice_count, untuned), release_time }
@@ -181,6 +189,16 @@ pub fn Board.press(edit self, note: Note, caller: Caller) -> Assignment? {
     given.voice < @voices.size
       and @voices[given.voice].activity == :held(note, caller)
       and every i in 0..@voices.size { i == given.voice or @voices[i] == (old @voices)[i] }
+  }
+
+  // The note that's reported as cut off is the one that was.
+  claim if result is some(given) {
+    was = (old @voices)[given.voice].note()
+    if given.stolen is some(other) {
+      was == other and other != note
+    } else {
+      was is none or was == note
+    }
   }
 
   // Another held note is only cut off if there's no silent or released voice.
@@ -309,6 +327,7 @@ pub fn Board.request_tuning(edit self, index: Size) {
   require index < @voices.size
   claim keeps_playing(old @voices, @voices)
   claim @voices[index].needs_tuning or @voices[index].is_retired()
+  claim every i, was in old @voices { i == index or identical(@voices[i], was) }
 
   @voices[index].needs_tuning = not @voices[index].is_retired()
 }

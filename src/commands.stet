@@ -16,7 +16,27 @@ pub fn run(edit simulator: Simulator, caller: Caller, request: Request) -> Reply
   // Only the keys and the pedal affect what can be heard.
   claim if request is not :press(_) | :release(_) | :set_pedal(_) {
     keeps_playing((old simulator.board).voices, simulator.board.voices)
-      and simulator.board.pedal_holder == (old simulator.board).pedal_holder
+  }
+
+  // A held note only ends at its own RELEASE, or at a PRESS that names it as cut off and that found
+  // no silent or released voice.
+  claim every i, was in (old simulator.board).voices {
+    if was.activity is :held(note, _) and not simulator.board.voices[i].is_holding(note) {
+      request == :release(note)
+        or (result is :pressed(_, given, _)
+          and given.stolen == note
+          and (old simulator.board).voices.all(voice => voice.activity is :held(_, _) | :retired))
+    }
+  }
+
+  claim request is :set_pedal(_)
+    or simulator.board.pedal_holder == (old simulator.board).pedal_holder
+
+  // A voice is only marked for tuning by a request that names it.
+  claim every i, was in (old simulator.board).voices {
+    if simulator.board.voices[i].needs_tuning and not was.needs_tuning {
+      request is :tune_all or (request is :tune_voice(named) and named == i)
+    }
   }
 
   // A note is held on the voice that the reply names, for the caller that pressed it.
