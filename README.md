@@ -97,7 +97,8 @@ These hold of the firmware as it's wired up, in src/simulator.stet and src/comma
 - In random sessions of notes, tuning and faults, only a success changes a table, only a broken
   voice fails a calibration, and only a healthy one finishes, within three cents.
 - The order in which notes are cut off, against a model of the keyboard.
-- The oscillators, the counter, the pitch errors and the options.
+- The oscillators, the counter and the options, and that each of 64 voices reports its own pitch
+  error and table.
 - A caller's notes and pedal are let go when it hangs up, is reset, sends a malformed frame, takes
   over 10 s on a frame or is dropped for not reading. So they are when its machine vanishes, but that
   takes minutes, so only `slow/vanish.py tmp/main` tests it, on Linux and outside the gate.

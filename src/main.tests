@@ -234,6 +234,37 @@ test "silent voices are tuned while a note plays, and its voice is tuned after i
   })
 }
 
+// Plays middle C on each voice in turn, and returns their pitch errors.
+fn play_each_voice(voices: Int) -> List<Int> {
+  List.filled_by(voices, voice => {
+    pressed = ask("a", [0x02, 60])
+    expect Int(pressed[2]) == voice
+    expect records(ask("a", [0x01]))[voice][2..6] == pressed[4..]
+    _ = ask("a", [0x03, 60])
+    wait(500ms)
+    signed_at(pressed, 4)
+  })
+}
+
+test "each of 64 voices reports its own oscillator's error, and gets a table that cancels it" {
+  settings: List<Text> = ["--listen", "127.0.0.1:8090", "--voices", "64", "--warm-up", "1ms"]
+  scenarios.run(main, settings: settings, () => {
+    wait(1s)
+    untuned = play_each_voice(64)
+    expect Set.of(untuned).size > 60
+    _ = ask("a", [0x06])
+    wait(2s * 64)
+    for voice, tuned in play_each_voice(64) {
+      expect tuned.abs() <= 110  // That's a cent, and the counter's own error.
+
+      // A control number is worth a quarter of a cent, give or take the oscillator's scale.
+      control = ask("a", [0x05, u8(voice)]).be16(12) else panic("it's too short")
+      correction = (Int(control) - 30_400) * 25
+      expect (untuned[voice] + correction - tuned).abs() <= 1 + correction.abs() / 75
+    }
+  })
+}
+
 test "one voice can be tuned by itself" {
   with_board(2, () => {
     expect ask("a", [0x07, 2]) == [0xFE, 2]
