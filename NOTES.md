@@ -2,16 +2,20 @@
 
 ## Open questions
 
+- **Should tuning wait while the board is warming very fast?** It doesn't, so rules 5 and 7 can
+  fail in the first 10 s of a `--warm-up` of under 15 s. A healthy voice may then take 5 s to tune,
+  finish 15 cents out, or fail twice as unsteady. If it had already failed while it was broken, that
+  can retire it. The board could instead put off tuning for those 10 s, or refuse such a warm-up.
 - **Should the board also tune itself unasked?** SPEC.md says that callers request tuning, so the
   board starts untuned and tunes only on request.
 - **Is a note that only the pedal sustains "released" or "held"?** Its key is up, so it counts as
   released when voices run out. It's still sounding, so its voice isn't calibrated.
 - **When is a voice "hopeless"?** After three failed calibrations in a row. It then stays retired
   until the server restarts.
-- **How close is "in tune" (rule 7)?** Within three cents, at the default warm-up. With a
-  `--warm-up` of 10 s or less, a cold voice can drift further than that while it's being tuned.
+- **How close is "in tune" (rule 7)?** Within three cents.
 - **Does each caller have its own keyboard?** No. They share one keyboard and one pedal, as merged
-  MIDI inputs do.
+  MIDI inputs do. So if two hold the same key or the pedal, either one's release ends it for both,
+  and so does the later one's leaving.
 - **What will the real board's frames and parts be?** SPEC.md doesn't say, so the protocol and the
   oscillators' tolerances are this program's own.
 

@@ -46,9 +46,10 @@ condition interrupts that calibration. A repair doesn't undo earlier failures, o
 A note's control number is interpolated from its voice's table. A perfect oscillator would need
 6400 + 400 × note, and that's what an untuned table holds.
 
-TUNING comes at once. The voices are then calibrated one at a time, in under two seconds each, and a
-sounding voice waits until it's silent. Tuning is over when no voice record says that it's needed.
-A calibration that fails or is interrupted is tried again, and a third failure retires the voice.
+TUNING comes at once. The voices are then calibrated one at a time, and a sounding voice waits until
+it's silent. A calibration that fails or is interrupted is tried again, and a third failure retires
+the voice. A healthy voice takes under two seconds at the default warm-up, but an unstable one can
+take three for each try. Tuning is over when no voice record says that it's needed.
 
 After WATCHING, the server sends CHANGED at once, and again whenever anything but warmth or a pitch
 error changes. It isn't a reply, and may come between any two frames. Changes that come faster than

@@ -89,9 +89,9 @@ These hold of the firmware as it's wired up, in src/simulator.stet and src/comma
 
 ## What's only tested
 
-- Tuning a healthy voice takes under two seconds and puts all 128 notes within three cents, at the
-  default warm-up, even if an earlier try was interrupted. A voice that was never broken isn't
-  retired, however fast it warms.
+- Tuning a healthy voice takes under two seconds and puts all 128 notes within three cents, even if
+  an earlier try was interrupted. That isn't so in the first 10 s of a `--warm-up` of under 15 s (see
+  NOTES.md). A voice that was never broken isn't retired, however fast it warms.
 - A dead, stuck or unstable voice fails its calibrations, and the status says why. At the default
   warm-up, one that's repaired at any time before it's retired gets tuned.
 - In random sessions of notes, tuning and faults, only a success changes a table, only a broken

@@ -139,6 +139,19 @@ test "a healthy voice gets tuned, however fast the board warms up" (seed: Int, t
   expect simulator.board.voices[0].outcome is :tuned
 }
 
+test "tuning is quick and close, unless it's in the first 10 s of a warm-up of under 15 s" (
+  seed: Int,
+  tenths: u8,
+) {
+  (warm_up, delay) = each((1ms + 100ms * tenths, 10s), (15s + 100ms * tenths, 0s))
+  var simulator = Simulator(Design { voices: 1, seed, release: 1s, warm_up })
+  simulator.wait(delay)
+  simulator.tune(0)
+  simulator.wait(2s)
+  expect simulator.board.voices[0].outcome is :tuned
+  expect simulator.worst_error() <= 3 * cent
+}
+
 test "a broken voice is retired with its old table, and the other is tuned" (seed: Int) {
   (condition, failure) = each(
     (Condition.dead, Failure.no_signal),
