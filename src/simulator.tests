@@ -147,7 +147,9 @@ test "tuning is quick and close, unless it's in the first 10 s of a warm-up of u
   var simulator = Simulator(Design { voices: 1, seed, release: 1s, warm_up })
   simulator.wait(delay)
   simulator.tune(0)
-  simulator.wait(2s)
+  while simulator.next_event() is some(due) { simulator.advance(due) }
+
+  expect simulator.board.uptime - delay < 2s
   expect simulator.board.voices[0].outcome is :tuned
   expect simulator.worst_error() <= 3 * cent
 }
