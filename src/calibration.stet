@@ -33,7 +33,8 @@ pub type Calibration {
 // `==` can't see the history, so a claim that includes it has to say `identical`.
 pub Calibration is Equal {
   fn equals(self, other: Calibration) -> Bool {
-    (@found, @control, @readings, @was_in_tune)
+    Calibration { found, control, readings, was_in_tune, history: _ } = self
+    (found, control, readings, was_in_tune)
       == (other.found, other.control, other.readings, other.was_in_tune)
   }
 }
