@@ -68,20 +68,22 @@ whatever the counter reads.
   silent, and no held note while there's a released one. It reports just the note that it cut off.
 - A released note isn't left held, nothing is sustained while the pedal is up, and a caller that the
   board is told has left holds no key or pedal. Noticing that it has left is only tested.
-- One voice is calibrated at a time, and only on a request, which stands until it's tuned or retired.
+- One voice is calibrated at a time, and only on a request, which stands until it's tuned or
+  retired.
 - A voice is retired when three calibrations have failed since one last succeeded, and at no other
   time. It then stays retired.
 
 These hold of the firmware as it's wired up, in src/simulator.stet and src/commands.stet.
 
 - A reading only reaches the calibration that it was taken for, and the counter is never idle while
-  a silent voice needs tuning. That it reads the right oscillator, and reads it well, is only tested.
-- No calibration goes on after its oscillator is broken or repaired, so none mixes readings from
-  before and after.
+  a silent voice needs tuning. That it reads the right oscillator, and reads it well, is only
+  tested.
+- No calibration goes on after its oscillator is broken or repaired. That the next one sees the new
+  condition is only tested.
 - As time passes, every fade that's due ends, and no other note or its table changes. That the
   board's time follows the real clock is only tested.
-- The only requests that end a held note are its own RELEASE, and a PRESS that reports cutting it off
-  and found no silent or released voice.
+- The only requests that end a held note are its own RELEASE, and a PRESS that reports cutting it
+  off and found no silent or released voice.
 - PRESS holds the note on the voice that its reply names, RELEASE leaves it unheld, SET_PEDAL alone
   moves the pedal, and a request for tuning marks just the working voices that it names. Only the
   first three change which notes sound, and no request by itself changes a table or retires a voice.
@@ -90,8 +92,8 @@ These hold of the firmware as it's wired up, in src/simulator.stet and src/comma
 ## What's only tested
 
 - Tuning a healthy voice takes under two seconds and puts all 128 notes within three cents, even if
-  an earlier try was interrupted. That isn't so in the first 10 s of a `--warm-up` of under 15 s (see
-  NOTES.md). A voice that was never broken isn't retired, however fast it warms.
+  an earlier try was interrupted. That isn't so in the first 10 s of a `--warm-up` of under 15 s
+  (see NOTES.md). A voice that was never broken isn't retired, however fast it warms.
 - A dead, stuck or unstable voice fails its calibrations, and the status says why. At the default
   warm-up, one that's repaired at any time before it's retired gets tuned.
 - In random sessions of notes, tuning and faults, only a success changes a table, only a broken
@@ -100,8 +102,8 @@ These hold of the firmware as it's wired up, in src/simulator.stet and src/comma
 - The oscillators, the counter and the options, and that each of 64 voices reports its own pitch
   error and table.
 - A caller's notes and pedal are let go when it hangs up, is reset, sends a malformed frame, takes
-  over 10 s on a frame or is dropped for not reading. So they are when its machine vanishes, but that
-  takes minutes, so only `slow/vanish.py tmp/main` tests it, on Linux and outside the gate.
+  over 10 s on a frame or is dropped for not reading. So they are when its machine vanishes, but
+  that takes minutes, so only `slow/vanish.py tmp/main` tests it, on Linux and outside the gate.
 - The frames, watching, callers that act at once, a full server and shutdown.
 
 Indexes and arithmetic that aren't proved safe are checked at run time.

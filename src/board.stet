@@ -421,6 +421,11 @@ pub fn Board.record_reading(edit self, index: Size, reading: PitchError?) {
     }
   }
 
+  // A finished calibration settles its request, so the voice isn't tuned again unasked.
+  claim if (old @voices)[index].activity is :calibrating(search) {
+    if search.after(reading) is :finished(_) { not @voices[index].needs_tuning }
+  }
+
   // Failures are counted since the last success, and only a calibration that fails adds one.
   claim if (old @voices)[index].activity is :calibrating(search) {
     @voices[index].failures == match search.after(reading) {

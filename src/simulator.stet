@@ -33,8 +33,7 @@ pub type Simulator {
     every voice in @board.voices { not voice.is_calibrating() }
   }
 
-  // A voice is never judged by how its oscillator used to be. No calibration, and so no reading,
-  // outlasts a break or a repair.
+  // No calibration outlasts a break or a repair, or it would judge the voice by how it used to be.
   claim every method {
     @oscillators.size == old @oscillators.size and every i, was in old @oscillators {
       if @oscillators[i].condition != was.condition {
