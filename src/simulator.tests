@@ -154,6 +154,34 @@ test "tuning is quick and close, unless it's in the first 10 s of a warm-up of u
   expect simulator.worst_error() <= 3 * cent
 }
 
+// Runs a board with one healthy voice to the moment that its tuning is over, and judges it then.
+fn Simulator.check_tunes_well(edit self) {
+  failures = @board.voices[0].failures
+  while @board.voices[0].needs_tuning {
+    @advance(@next_event() else panic("the request was lost"))
+    expect @board.voices[0].failures <= failures
+  }
+
+  expect @board.voices[0].outcome is :tuned
+  expect @worst_error() <= 3 * cent
+}
+
+test "a voice that's tuned at the start of a fast warm-up doesn't fail, or finish out of tune" {
+  warm_up = each(2s, 3s)
+  var simulator = Simulator(Design { voices: 1, seed: each(1..=40), release: 1s, warm_up })
+  simulator.tune(0)
+  simulator.check_tunes_well()
+}
+
+test "a voice that's repaired early in a fast warm-up is tuned, and not retired" {
+  var simulator = Simulator(Design { voices: 1, seed: 6, release: 1s, warm_up: 3s })
+  simulator.set_condition(0, :dead)
+  simulator.tune(0)
+  simulator.wait(1100ms)
+  simulator.set_condition(0, :healthy)
+  simulator.check_tunes_well()
+}
+
 test "a broken voice is retired with its old table, and the other is tuned" (seed: Int) {
   (condition, failure) = each(
     (Condition.dead, Failure.no_signal),
