@@ -182,6 +182,29 @@ test "a voice that's repaired early in a fast warm-up is tuned, and not retired"
   simulator.check_tunes_well()
 }
 
+// The warm-ups run from a millisecond to four hours. Tuning is asked for while the drift is at its
+// fastest, and also at any time in the first five warm-up times.
+test "at any warm-up, a healthy voice doesn't fail its calibration, and finishes in tune" (
+  seed: Int,
+  earlier: Condition,
+  length: u8,
+  moment: u8,
+) {
+  warm_up = each(1ms, 20ms, 200ms, 1m) * (1 + Int(length))
+  var simulator = Simulator(Design { voices: 1, seed, release: 1s, warm_up })
+  simulator.set_condition(0, earlier)
+  if each(true, false) { simulator.tune(0) }
+  simulator.wait(each(0s, 5ms, warm_up / 50) * moment)
+  if simulator.board.voices[0].is_retired() {
+    expect earlier is not :healthy
+    return
+  }
+
+  simulator.set_condition(0, :healthy)
+  simulator.tune(0)
+  simulator.check_tunes_well()
+}
+
 test "a broken voice is retired with its old table, and the other is tuned" (seed: Int) {
   (condition, failure) = each(
     (Condition.dead, Failure.no_signal),
