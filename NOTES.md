@@ -2,10 +2,6 @@
 
 ## Open questions
 
-- **Should tuning wait while the board is warming very fast?** It doesn't, so rules 5 and 7 can
-  fail in the first 10 s of a `--warm-up` of under 15 s. A healthy voice may then take 5 s to tune,
-  finish 15 cents out, or fail twice as unsteady. If it had already failed while it was broken, that
-  can retire it. The board could instead put off tuning for those 10 s, or refuse such a warm-up.
 - **Should the board also tune itself unasked?** SPEC.md says that callers request tuning, so the
   board starts untuned and tunes only on request.
 - **Is a note that only the pedal sustains "released" or "held"?** Its key is up, so it counts as
@@ -25,9 +21,12 @@
 2. A calibration that fails or is interrupted leaves the voice's old table as it was.
 3. A note never plays on two voices.
 4. A note that I'm holding is only cut off when there's no silent or released voice to take.
-5. A retired voice never plays again, and a healthy voice is never retired.
+5. A retired voice never plays again. At every warm-up, a voice that's healthy throughout a
+   calibration doesn't fail it, so a healthy voice is never retired.
 6. No note hangs once its key and the pedal are up, or their caller has gone.
-7. A healthy voice that has just been tuned plays in tune.
+7. At every warm-up, a healthy voice plays all 128 notes within three cents when its calibration
+   finishes.
+8. A request for tuning is never lost, even if it's made during a fast warm-up's wait.
 
 ## Other rules
 

@@ -48,8 +48,14 @@ A note's control number is interpolated from its voice's table. A perfect oscill
 
 TUNING comes at once. The voices are then calibrated one at a time, and a sounding voice waits until
 it's silent. A calibration that fails or is interrupted is tried again, and a third failure retires
-the voice. A healthy voice takes under two seconds at the default warm-up, but an unstable one can
-take three for each try. Tuning is over when no voice record says that it's needed.
+the voice. A healthy voice takes under two seconds, but an unstable one can take three for each try.
+Tuning is over when no voice record says that it's needed.
+
+With a `--warm-up` of under 15 s, no calibration starts until the board has been on for 10 s, or for
+ten times the warm-up if that's sooner. TUNING still comes at once during that wait. A voice that it
+marks needs tuning but isn't calibrating, and its table, failures and last calibration stay as they
+are, even if it's broken. Notes, the pedal and fades work as usual. When the wait ends, calibration
+starts by itself, in the usual order, and watchers are sent CHANGED.
 
 After WATCHING, the server sends CHANGED at once, and again whenever anything but warmth or a pitch
 error changes. It isn't a reply, and may come between any two frames. Changes that come faster than

@@ -21,6 +21,10 @@ makes no audio, and saves nothing.
 | `--warm-up` | 5m | how long the board takes to get 63% warm |
 | `--seed` | 1 | picks the oscillators' imperfections, so the same seed gives the same board |
 
+A board that warms up in under 15 s drifts too fast to be tuned at first. So it starts no
+calibration until it has been on for 10 s, or for ten times `--warm-up` if that's sooner. It plays
+as usual during that wait, and any tuning that was asked for starts by itself afterward.
+
 There's no sign-in, so anyone who can reach the address can play the board.
 
 This Python client plays middle C before and after tuning, which takes about ten seconds:
@@ -70,14 +74,17 @@ whatever the counter reads.
   board is told has left holds no key or pedal. Noticing that it has left is only tested.
 - One voice is calibrated at a time, and only on a request, which stands until it's tuned or
   retired.
+- During the wait, no voice is calibrated or retired, and each keeps its untuned table, with no
+  failures and no last calibration.
 - A voice is retired when three calibrations have failed since one last succeeded, and at no other
   time. It then stays retired.
 
 These hold of the firmware as it's wired up, in src/simulator.stet and src/commands.stet.
 
-- A reading only reaches the calibration that it was taken for, and the counter is never idle while
-  a silent voice needs tuning. That it reads the right oscillator, and reads it well, is only
-  tested.
+- The wait lasts just as long as "Running it" says. From then on, the counter is never idle while a
+  silent voice needs tuning. That the server wakes for the end of the wait is only tested.
+- A reading only reaches the calibration that it was taken for. That the counter reads the right
+  oscillator, and reads it well, is only tested.
 - No calibration goes on after its oscillator is broken or repaired. That the next one sees the new
   condition is only tested.
 - As time passes, every fade that's due ends, and no other note or its table changes. That the
@@ -91,11 +98,10 @@ These hold of the firmware as it's wired up, in src/simulator.stet and src/comma
 
 ## What's only tested
 
-- Tuning a healthy voice takes under two seconds and puts all 128 notes within three cents, even if
-  an earlier try was interrupted. That isn't so in the first 10 s of a `--warm-up` of under 15 s
-  (see NOTES.md). A voice that was never broken isn't retired, however fast it warms.
-- A dead, stuck or unstable voice fails its calibrations, and the status says why. At the default
-  warm-up, one that's repaired at any time before it's retired gets tuned.
+- At any warm-up, a healthy voice's calibration doesn't fail, takes under two seconds and puts all
+  128 notes within three cents, even if an earlier try failed or was interrupted.
+- A dead, stuck or unstable voice fails its calibrations, and the status says why. One that's
+  repaired at any time before it's retired gets tuned.
 - In random sessions of notes, tuning and faults, only a success changes a table, only a broken
   voice fails a calibration, and only a healthy one finishes, within three cents.
 - The order in which notes are cut off, against a model of the keyboard.

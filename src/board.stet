@@ -13,6 +13,7 @@ pub type Board {
   pub readonly voices: List<Voice>,
   pub readonly pedal_holder: Caller? = none,
   pub readonly uptime: Duration = 0s,
+  pub readonly tuning_starts: Duration,  // the uptime that calibration waits for
   release_time: Duration,
   changes: Int = 0,  // the source of each voice's `since`
 }
@@ -164,17 +165,26 @@ pub type Board {
     every i, was in old @voices { was.needs_tuning or not @voices[i].needs_tuning }
   }
 
+  // Until the wait is over, no voice is calibrated, and none is judged or given a new table.
+  claim @uptime >= @tuning_starts or every voice in @voices { is_as_new(voice) }
+  claim every method { @tuning_starts == old @tuning_starts }
+
   // Nobody waits for a retired voice to be tuned.
   claim every voice in @voices { not (voice.is_retired() and voice.needs_tuning) }
 
-pub fn Board.new(voice_count: VoiceCount, release_time: Duration) -> Board {
+pub fn Board.new(
+  voice_count: VoiceCount,
+  release_time: Duration,
+  tuning_starts: Duration = 0s,
+) -> Board {
   claim result.voices.size == voice_count and result.release_time == release_time
+  claim result.tuning_starts == tuning_starts
   claim every voice in result.voices {
     voice.activity is :silent and voice.failures == 0 and not voice.needs_tuning
   }
 
   untuned = Voice { corrections: CorrectionTable.untuned() }
-  Board { voices: List.filled(voice_count, untuned), release_time }
+  Board { voices: List.filled(voice_count, untuned), tuning_starts, release_time }
 }
 
 // Where a note went, and the other note that it cut off there.
@@ -304,7 +314,13 @@ pub fn Board.next_fade_end(self) -> Duration? {
   @voices.filter_map(voice => if voice.activity is :fading(_, ends) { ends } else { none }).min()
 }
 
+// When the wait before tuning will end, or none if it's over.
+pub fn Board.wait_end(self) -> Duration? {
+  if @uptime < @tuning_starts { @tuning_starts } else { none }
+}
+
 pub fn Board.advance(edit self, uptime: Duration) {
+  require uptime >= @uptime
   claim @uptime == uptime
   claim every i, was in old @voices {
     (was.activity is :fading(_, ends) and ends <= uptime) or identical(@voices[i], was)
@@ -337,11 +353,12 @@ pub fn Board.request_tuning(edit self, index: Size) {
 pub fn Board.start_calibration(edit self) {
   claim keeps_playing(old @voices, @voices)
 
-  // The counter isn't left idle while a silent voice waits for it.
+  // Once the wait is over, the counter isn't left idle while a silent voice needs it.
   claim if (old @voices).any(voice => voice.needs_tuning and voice.activity is :silent) {
-    @voices.any(voice => voice.is_calibrating())
+    @uptime < @tuning_starts or @voices.any(voice => voice.is_calibrating())
   }
 
+  if @wait_end() is not none { return }
   if @voices.any(voice => voice.is_calibrating()) { return }
   index = @voices.find_min_by(voice => (not voice.is_ready_to_tune(), voice.since)) else return
   if not @voices[index].is_ready_to_tune() { return }
@@ -454,6 +471,14 @@ pub fn Board.record_reading(edit self, index: Size, reading: PitchError?) {
       begin(edit voice, if is_hopeless { :retired } else { :silent }, edit @changes)
     }
   }
+}
+
+// No calibration has touched the voice.
+spec fn is_as_new(voice: Voice) -> Bool {
+  voice.activity is not :calibrating(_) | :retired
+    and voice.outcome is :untried
+    and voice.failures == 0
+    and voice.corrections == CorrectionTable.untuned()
 }
 
 // What becomes of a note whose key is up.

@@ -103,7 +103,8 @@ fn take_random_step(edit simulator: Simulator, edit keyboard: Keyboard, edit rng
 
 test "tuning and faults never change which notes sound, until a voice is retired" (seed: Int) {
   var rng = random.new(seed), keyboard = Keyboard {}
-  var simulator = Simulator(Design { voices: 1 + rng.below(4), seed, release: 1s, warm_up: 1m })
+  warm_up = each(1m, 3s)  // With the second, the session begins during the wait before tuning.
+  var simulator = Simulator(Design { voices: 1 + rng.below(4), seed, release: 1s, warm_up })
   for _ in 0..300 {
     take_random_step(edit simulator, edit keyboard, edit rng)
     voices = Status.of(simulator).voices

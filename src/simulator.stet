@@ -22,8 +22,13 @@ pub type Simulator {
 }
   claim @oscillators.size == @board.voices.size
 
-  // A silent voice that needs tuning is never kept waiting while the counter is idle.
-  claim @measurement is not none or every voice in @board.voices { not voice.is_ready_to_tune() }
+  // Once the wait is over, the counter is never idle while a silent voice needs tuning.
+  claim if @board.uptime >= @board.tuning_starts and @measurement is none {
+    every voice in @board.voices { not voice.is_ready_to_tune() }
+  }
+
+  // That would mean little if the wait could be any length.
+  claim @board.tuning_starts == if @warm_up >= 15s { 0s } else { min(10s, @warm_up * 10) }
 
   // The counter measures just what the firmware is waiting for, and is only idle if there's
   // nothing.
@@ -47,10 +52,16 @@ spec fn has_started_over(was: Voice, now: Voice) -> Bool {
   if now.activity is :calibrating(search) { now.since != was.since and search.history.is_empty() }
 }
 
+// Early in a fast warm-up, a healthy oscillator drifts so quickly that it would fail as unsteady,
+// or be out of tune again by the time that its calibration finished.
+fn wait_before_tuning(warm_up: WarmUpTime) -> Duration {
+  if warm_up < 15s { min(warm_up * 10, 10s) } else { 0s }
+}
+
 pub fn Simulator.new(design: Design) -> Simulator {
   var rng = random.new(design.seed)
   Simulator {
-    board: Board(design.voices, design.release),
+    board: Board(design.voices, design.release, wait_before_tuning(design.warm_up)),
     oscillators: List.filled_by(design.voices, _ => Oscillator(edit rng)),
     warm_up: design.warm_up,
   }
@@ -80,8 +91,11 @@ pub fn Simulator.next_event(self) -> Duration? {
   }
 
   claim if @measurement is some(measurement) { result is some(due) and due <= measurement.ends }
+  claim if @board.uptime < @board.tuning_starts {
+    result is some(due) and due <= @board.tuning_starts
+  }
 
-  [@board.next_fade_end(), @measurement?.ends].filter_map(time => time).min()
+  [@board.next_fade_end(), @board.wait_end(), @measurement?.ends].filter_map(time => time).min()
 }
 
 // Lets time pass until the board has been on for `uptime`. Each event happens at its own time, so

@@ -121,7 +121,7 @@ test "a reading is dropped even if its calibration is interrupted and begun agai
 }
 
 test "time has the same effect in one step as in many" (steps: List<u8>) {
-  var stepped = powered_on(3, 1)
+  var stepped = Simulator(Design { voices: 3, seed: 1, release: 1s, warm_up: each(5m, 50ms, 3s) })
   _ = stepped.play(60)
   for index in 0..3 { stepped.tune(index) }
   stepped.operate((edit board) => board.leave(ann))
@@ -139,7 +139,7 @@ test "a healthy voice gets tuned, however fast the board warms up" (seed: Int, t
   expect simulator.board.voices[0].outcome is :tuned
 }
 
-test "tuning is quick and close, unless it's in the first 10 s of a warm-up of under 15 s" (
+test "tuning is quick and close after 10 s of any warm-up, and at once in one of 15 s or more" (
   seed: Int,
   tenths: u8,
 ) {
@@ -203,6 +203,23 @@ test "at any warm-up, a healthy voice doesn't fail its calibration, and finishes
   simulator.set_condition(0, :healthy)
   simulator.tune(0)
   simulator.check_tunes_well()
+}
+
+test "a request during the wait only marks its voice, whose calibration starts as the wait ends" (
+  condition: Condition,
+  moment: u8,
+) {
+  (warm_up, wait) =
+    each((1ms, 10ms), (100ms, 1s), (999ms, 9990ms), (1s, 10s), (1001ms, 10s), (14_999ms, 10s))
+  var simulator = Simulator(Design { voices: 1, seed: 1, release: 1s, warm_up })
+  marked = Voice { ..simulator.board.voices[0], needs_tuning: true }
+  simulator.set_condition(0, condition)
+  simulator.advance(wait * moment / 256)
+  simulator.tune(0)
+  simulator.advance(wait - 1us)
+  expect simulator.board.voices[0] == marked
+  simulator.advance(wait)
+  expect simulator.board.voices[0].is_calibrating()
 }
 
 test "a broken voice is retired with its old table, and the other is tuned" (seed: Int) {
