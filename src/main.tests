@@ -9,10 +9,11 @@ import server/scenarios {
 
 with scenarios
 
-fn with_board(voices: Int, scene: fn()) {
-  count = "{voices}"
-  scenarios.run(main, settings: ["--listen", "127.0.0.1:8090", "--voices", count], scene)
+fn with_options(options: Str, scene: fn()) {
+  scenarios.run(main, settings: ["--listen", "127.0.0.1:8090"] + options.words().list(), scene)
 }
+
+fn with_board(voices: Int, scene: fn()) { with_options("--voices {voices}", scene) }
 
 fn frame(body: [u8]) -> List<u8> { concat([u16(body.size).be_bytes(), body]) }
 
@@ -207,11 +208,16 @@ test "a caller is let go when its connection is full and it has read nothing for
   })
 }
 
+// The TABLE of a voice that has never been tuned.
+fn untuned_table(voice: u8) -> List<u8> {
+  var reply: List<u8> = [0x85, voice]
+  for octave in 0..12 { reply.put_be16(u16(6400 + 4800 * octave)) }
+  reply
+}
+
 test "an untuned voice's table has a perfect oscillator's control numbers" {
   with_board(2, () => {
-    var expected: List<u8> = [0x85, 1]
-    for octave in 0..12 { expected.put_be16(u16(6400 + 4800 * octave)) }
-    expect ask("a", [0x05, 1]) == expected
+    expect ask("a", [0x05, 1]) == untuned_table(1)
     expect ask("a", [0x05, 2]) == [0xFE, 2]
   })
 }
@@ -361,6 +367,111 @@ test "a watcher that stops reading delays nobody, and ends up with the latest st
     seen = changes("editor", 1s)
     expect seen.size < 300
     expect seen.last() == states()
+  })
+}
+
+// Gives the scene the time at which the board was powered on, which is 60 ms before it begins.
+fn from_power_on(options: Str, scene: fn(MonotonicTime)) {
+  powered_on = Clock.monotonic()
+  with_options(options, () => scene(powered_on))
+}
+
+fn wait_until(time: MonotonicTime) { wait(time - Clock.monotonic()) }
+
+// The voice's state, whether it needs tuning, its last calibration and its failures.
+fn tuning_of(voice: Int) -> (VoiceState, u8, u8, u8) {
+  record = records(ask("observer", [0x01]))[voice]
+  (VoiceState.all[record[0]], record[6], record[7], record[8])
+}
+
+test "a voice that's repaired during the wait is tuned, with no failures" {
+  from_power_on("--voices 1 --warm-up 3s --seed 6", on => {
+    _ = ask("a", [0x08, 0, 1])
+    _ = ask("a", [0x06])
+    wait_until(on + 1100ms)
+    _ = ask("a", [0x08, 0, 0])
+    wait_until(on + 9900ms)
+    expect tuning_of(0) == (:silent, 1, 0, 0)
+    wait_until(on + 12s)
+    expect tuning_of(0) == (:silent, 0, 1, 0)
+  })
+}
+
+test "tuning starts by itself when the wait ends, and a watcher is told" {
+  from_power_on("--voices 1 --release 0s --warm-up 3s --seed 35", on => {
+    expect ask("a", [0x06]) == [0x86, 1]
+    wait_until(on + 1s)
+    expect write_bytes("editor", frame([0x09]), 1s).bytes()[..6] == [0, 1, 0x89, 0, 14, 0xC1]
+    expect changes("editor", on + 9990ms - Clock.monotonic()).is_empty()
+    expect changes("editor", 20ms) == [[:calibrating]]
+    expect changes("editor", on + 12s - Clock.monotonic()) == [[:silent]]
+    expect tuning_of(0) == (:silent, 0, 1, 0)
+    for note in 0..128 { expect signed_at(ask("a", [0x02, u8(note)]), 4).abs() <= 300 }
+  })
+}
+
+test "a note that's pressed during the wait keeps its voice, which is tuned after it ends" {
+  from_power_on("--voices 2 --warm-up 3s", on => {
+    _ = ask("a", [0x06])
+    wait_until(on + 1s)
+    expect ask("a", [0x02, 60])[..4] == [0x82, 60, 0, 0xFF]
+    wait_until(on + 13s)
+    expect tuning_of(1) == (:silent, 0, 1, 0)
+    expect tuning_of(0) == (:held, 1, 0, 0)
+    expect ask("a", [0x05, 0]) == untuned_table(0)
+    expect ask("a", [0x03, 60]) == [0x83, 60, 0]
+    wait_until(on + 16s)
+    expect tuning_of(0) == (:silent, 0, 1, 0)
+  })
+}
+
+test "the wait is ten times the warm-up, if that's under 10 s" {
+  from_power_on("--voices 1 --warm-up 100ms", on => {
+    expect ask("a", [0x07, 0]) == [0x86, 1]
+    wait_until(on + 900ms)
+    expect states() == [:silent]
+    wait_until(on + 1100ms)
+    expect states() == [:calibrating]
+  })
+}
+
+test "a warm-up of 15 s or more has no wait" {
+  with_options(each("--warm-up 15s", ""), () => {
+    _ = ask("a", [0x06])
+    expect states()[0] == :calibrating
+  })
+}
+
+test "a warm-up of just under 15 s has a wait" {
+  with_options("--warm-up 14999ms", () => {
+    expect ask("a", [0x06]) == [0x86, 8]
+    for voice in 0..8 { expect tuning_of(voice) == (:silent, 1, 0, 0) }
+  })
+}
+
+test "a dead voice has no failures during the wait, and is retired after it" {
+  from_power_on("--voices 1 --warm-up 3s", on => {
+    _ = ask("a", [0x08, 0, 1])
+    _ = ask("a", [0x06])
+    wait_until(on + 9900ms)
+    expect tuning_of(0) == (:silent, 1, 0, 0)
+    wait_until(on + 12s)
+    expect tuning_of(0) == (:retired, 0, 3, 3)
+    expect ask("a", [0x05, 0]) == untuned_table(0)
+  })
+}
+
+test "requests that race during the wait outlast their callers, and are served in the usual order" {
+  from_power_on("--voices 3 --warm-up 3s", on => {
+    requests: List<List<u8>> = [[0x07, 0], [0x07, 2], [0x07, 1], [0x02, 60]]
+    _ = simulate(only: [], () => tasks.map_index(4, i => ask("caller-{i}", requests[i])))
+    for i in 0..4 { close("caller-{i}") }
+    wait_until(on + 9s)
+    _ = write_bytes("editor", frame([0x09]), 1s)
+
+    // Voice 0 played the note, so it has been silent for the shortest time.
+    expect changes("editor", 7s).map(seen => seen.find(:calibrating)) == [1, 2, 0, none]
+    for voice in 0..3 { expect tuning_of(voice) == (:silent, 0, 1, 0) }
   })
 }
 
