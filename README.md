@@ -96,6 +96,9 @@ These hold of the firmware as it's wired up, in src/simulator.stet and src/comma
   first three change which notes sound, and no request by itself changes a table or retires a voice.
   These proofs begin at a decoded request and end at a reply that's yet to be encoded.
 
+In src/talk.stet, no caller joins the board until the system has been asked to drop its connection
+190 s after it misses a frame.
+
 ## What's only tested
 
 - At any warm-up, a healthy voice's calibration doesn't fail, takes under two seconds and puts all
@@ -108,8 +111,9 @@ These hold of the firmware as it's wired up, in src/simulator.stet and src/comma
 - The oscillators, the counter and the options, and that each of 64 voices reports its own pitch
   error and table.
 - A caller's notes and pedal are let go when it hangs up, is reset, sends a malformed frame, takes
-  over 10 s on a frame or is dropped for not reading. So they are when its machine vanishes, but
-  that takes minutes, so only `slow/vanish.py tmp/main` tests it, on Linux and outside the gate.
+  over 10 s on a frame or is dropped for not reading. So they are when its machine vanishes. The
+  gate checks the 190 s limit that the system is given, but waiting for the drop takes minutes, so
+  only `slow/vanish.py tmp/main` does that, on Linux and outside the gate.
 - The frames, watching, callers that act at once, a full server and shutdown.
 
 Indexes and arithmetic that aren't proved safe are checked at run time.

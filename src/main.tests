@@ -2,6 +2,7 @@
 // PROTOCOL.md, and don't use the server's own encoder.
 import cursor
 import net
+import sockets { Sockets }
 import tasks
 import server/scenarios {
   checkpoint, close, send_sigterm, start, wait, write_bytes, write_bytes_until,
@@ -205,6 +206,30 @@ test "a caller is let go when its connection is full and it has read nothing for
     wait(4s)
     expect not is_pedal_down()
     Net.close(socket.id())
+  })
+}
+
+// The simulated network can't make a machine vanish, so this checks the limit that the system is
+// given, and then a reset stands in for the drop. slow/vanish.py waits for a real one.
+test "a watcher that misses a frame is set to be dropped in 190 s, and then just its note fades" {
+  with_options("", () => {
+    wait(1s)  // The scene makes connections of its own as it starts.
+    earlier = Sockets.set_option.calls.size
+    watcher = net.connect("127.0.0.1", 8090)
+    expect Net.write(watcher.id(), frame([0x09]) + frame([0x02, 60])) is :sent
+    wait(1s)
+    _ = ask("player", [0x02, 64])
+    limits = Sockets.set_option.calls[earlier..].filter(call => call.args.what is :user_timeout)
+    expect limits.size == 2
+    for call in limits {
+      expect call.args.value == :time(190s) and call.result == :done
+    }
+
+    wait(190s)
+    expect states()[..2] == [:held, :held]
+    Net.reset_on_close(watcher.id())
+    Net.close(watcher.id())
+    expect states()[..2] == [:fading, :held]
   })
 }
 

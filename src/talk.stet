@@ -30,6 +30,14 @@ fn Watch.has_news(self) -> Bool {
 }
 
 pub fn handle_connection(edit connection: listener.Connection) {
+  // No caller can hold a note until the system has been asked to drop it 190 s after it misses a
+  // frame. The claim spells out its own number, so that a slip in the constant can't change it too.
+  claim before state.join() {
+    last Sockets.set_option(socket, :user_timeout, limit) returned _
+      and socket == (old connection).socket
+      and limit == :time(190s)
+  }
+
   // A system that lacks this option keeps its own limit, which is no reason to refuse the caller.
   _ = Sockets.set_option(connection.socket, :user_timeout, :time(unacknowledged_timeout))
   session = state.join()
