@@ -2,18 +2,7 @@
 
 ## Open questions
 
-- **Should the board also tune itself unasked?** SPEC.md says that callers request tuning, so the
-  board starts untuned and tunes only on request.
-- **Is a note that only the pedal sustains "released" or "held"?** Its key is up, so it counts as
-  released when voices run out. It's still sounding, so its voice isn't calibrated.
-- **When is a voice "hopeless"?** After three failed calibrations in a row. It then stays retired
-  until the server restarts.
-- **How close is "in tune" (rule 7)?** Within three cents.
-- **Does each caller have its own keyboard?** No. They share one keyboard and one pedal, as merged
-  MIDI inputs do. So if two hold the same key or the pedal, either one's release ends it for both,
-  and so does the later one's leaving.
-- **What will the real board's frames and parts be?** SPEC.md doesn't say, so the protocol and the
-  oscillators' tolerances are this program's own.
+None.
 
 ## Rules that must always hold
 
@@ -30,16 +19,22 @@
 
 ## Other rules
 
+- The board starts untuned, and tunes only on request.
+- In tune means within three cents.
+- Three failed calibrations in a row retire a voice, until the server restarts.
+- A note that only the pedal sustains counts as released when voices run out. It's still sounding,
+  so its voice isn't calibrated.
 - A note that's still sounding keeps its voice when it's pressed again. Presses aren't counted, so
   one release ends it.
 - Among silent voices, a note takes the one that has been silent longest. Among fading, sustained or
   held notes, it cuts off the one whose key moved longest ago.
 - A note that loses its voice doesn't come back when another is free, and releasing it does nothing.
 - The pedal doesn't catch a note that's already fading.
-- Any caller can release any note or lift the pedal. Each belongs to the caller that pressed it
-  last, and is let go when that caller's connection ends.
+- Callers share one keyboard and one pedal, so any caller can release any note or lift the pedal.
+  The last to press a key or the pedal owns it, and it's let go when that caller's connection ends.
 - Of the voices that need tuning, the one that has been silent longest goes first. Asking again for
   a voice that's waiting or being calibrated changes nothing.
 - A voice takes notes until it's retired, even if it has failed a calibration.
+- The frames and the oscillators' tolerances are this program's own, and not a real board's.
 - An untuned oscillator is up to 40 cents out at middle C and 1% out in scale, and goes flat at the
   top. Warming up takes middle C 5 to 25 cents sharp, and moves the scale by up to 0.2%.

@@ -7,7 +7,7 @@ The board measures its silent voices against a counter while the others play, bu
 correction tables, retires the hopeless ones, and reports each note's voice and pitch error. It
 makes no audio, and saves nothing.
 
-[PROTOCOL.md](PROTOCOL.md) has the frames, and [NOTES.md](NOTES.md) has the open questions.
+[PROTOCOL.md](PROTOCOL.md) has the frames, and [NOTES.md](NOTES.md) has the rules.
 
 ## Running it
 
