@@ -15,25 +15,34 @@ None.
 6. No note hangs once its key and the pedal are up, or their caller has gone.
 7. At every warm-up, a healthy voice plays all 128 notes within three cents when its calibration
    finishes.
-8. A request for tuning is never lost, even if it's made during a fast warm-up's wait.
+8. A request for tuning is never lost, even if it's made during a fast warm-up's wait, or upkeep's
+   step changes.
+9. A stale voice always shows that it needs tuning. So with upkeep on, a healthy voice that doesn't
+   show it plays every note within three cents, plus 0.4 of a cent times the step.
+10. No voice is calibrated unless it's stale or a caller asked.
+11. A held or sustained note is never cut off while a voice is silent, calibrating or fading.
 
 ## Other rules
 
-- The board starts untuned, and tunes only on request.
+- The board starts untuned. With upkeep off, it tunes only on request.
 - In tune means within three cents.
 - Three failed calibrations in a row retire a voice, until the server restarts.
 - A note that only the pedal sustains counts as released when voices run out. It's still sounding,
   so its voice isn't calibrated.
 - A note that's still sounding keeps its voice when it's pressed again. Presses aren't counted, so
   one release ends it.
-- Among silent voices, a note takes the one that has been silent longest. Among fading, sustained or
-  held notes, it cuts off the one whose key moved longest ago.
+- Among silent voices that rank the same, a note takes the one that has been silent longest. Among
+  fading, sustained or held notes that do, it cuts off the one whose key moved longest ago.
 - A note that loses its voice doesn't come back when another is free, and releasing it does nothing.
 - The pedal doesn't catch a note that's already fading.
 - Callers share one keyboard and one pedal, so any caller can release any note or lift the pedal.
   The last to press a key or the pedal owns it, and it's let go when that caller's connection ends.
-- Of the voices that need tuning, the one that has been silent longest goes first. Asking again for
-  a voice that's waiting or being calibrated changes nothing.
+- Of the voices that need tuning, the one that has been silent longest goes first, whether it's
+  stale or was asked for. A request doesn't move a voice that's waiting, or restart its calibration.
+- A new step doesn't clear a voice's failures. If the voice no longer needs tuning it isn't retried,
+  and upkeep goes on ranking it as one with failures until it's next tuned.
+- A watcher isn't told of a calibration that leaves every voice record as it was, as when a tuned
+  voice is stale again as it finishes, and starts over at once.
 - A voice takes notes until it's retired, even if it has failed a calibration.
 - The frames and the oscillators' tolerances are this program's own, and not a real board's.
 - An untuned oscillator is up to 40 cents out at middle C and 1% out in scale, and goes flat at the
