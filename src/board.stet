@@ -2,6 +2,7 @@
 import ./calibration { Calibration, was_read_in_tune }
 import ./correction { CorrectionTable }
 import ./pitch { Control, Note, PitchError }
+import ./upkeep { Percent, Upkeep }
 import ./voice { Activity, Caller, Voice }
 
 pub const max_voices = 64
@@ -14,6 +15,7 @@ pub type Board {
   pub readonly pedal_holder: Caller? = none,
   pub readonly uptime: Duration = 0s,
   pub readonly tuning_starts: Duration,  // the uptime that calibration waits for
+  pub readonly upkeep: Upkeep = Upkeep {},
   release_time: Duration,
   changes: Int = 0,  // the source of each voice's `since`
 }
@@ -87,10 +89,11 @@ pub type Board {
     }
   }
 
-  // Those rules would mean little if any method could move the release time, the clock or the
-  // pedal.
+  // Those rules would mean little if any method could move the release time, the clock, the warmth
+  // or the pedal.
   claim every method { @release_time == old @release_time }
   claim every method except [advance] { @uptime == old @uptime }
+  claim every method except [warm_to] { @upkeep.warmth == (old @upkeep).warmth }
   claim every method except [press_pedal, lift_pedal, leave] { @pedal_holder == old @pedal_holder }
 
   // A table only changes when its voice's calibration succeeds.
@@ -336,6 +339,14 @@ pub fn Board.advance(edit self, uptime: Duration) {
       begin(edit voice, :silent, edit @changes)
     }
   }
+}
+
+// The board never cools.
+pub fn Board.warm_to(edit self, warmth: Percent) {
+  require warmth >= @upkeep.warmth
+  claim @upkeep.warmth == warmth and identical(@voices, old @voices)
+
+  @upkeep.warmth = warmth
 }
 
 // This does nothing to a retired voice.

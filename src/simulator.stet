@@ -4,6 +4,7 @@ import ./board { Board, Probe, VoiceCount }
 import ./counter
 import ./oscillator { Condition, Oscillator }
 import ./pitch { PitchError }
+import ./upkeep { Percent }
 import ./voice { Voice }
 
 pub type ReleaseTime = Duration where it >= 0s, "can't be negative"
@@ -18,6 +19,7 @@ pub type Simulator {
   pub readonly board: Board,
   pub readonly oscillators: List<Oscillator>,
   warm_up: WarmUpTime,
+  warms_at: Duration?,  // when the firmware's warmth next goes up
   measurement: Measurement? = none,
 }
   claim @oscillators.size == @board.voices.size
@@ -64,6 +66,7 @@ pub fn Simulator.new(design: Design) -> Simulator {
     board: Board(design.voices, design.release, wait_before_tuning(design.warm_up)),
     oscillators: List.filled_by(design.voices, _ => Oscillator(edit rng)),
     warm_up: design.warm_up,
+    warms_at: next_warming(0s, design.warm_up),
   }
 }
 
@@ -95,13 +98,20 @@ pub fn Simulator.next_event(self) -> Duration? {
     result is some(due) and due <= @board.tuning_starts
   }
 
-  [@board.next_fade_end(), @board.wait_end(), @measurement?.ends].filter_map(time => time).min()
+  claim if @warms_at is some(rises) { result is some(due) and due <= rises }
+
+  // Warming counts even with upkeep off, so that turning it on can't bring this time forward
+  // without changing a voice record. Nothing else would wake the server's timer.
+  [@board.next_fade_end(), @board.wait_end(), @measurement?.ends, @warms_at]
+    .filter_map(time => time)
+    .min()
 }
 
 // Lets time pass until the board has been on for `uptime`. Each event happens at its own time, so
 // the result doesn't depend on how often this is called.
 pub fn Simulator.advance(edit self, uptime: Duration) {
   claim @board.uptime == uptime and has_no_overdue_fade(@board)
+  claim if @warms_at is some(rises) { rises > uptime }
 
   // However many calibrations come and go meanwhile, time ends no note but those that fade out.
   claim keeps_lasting_notes((old @board).voices, @board.voices, uptime)
@@ -118,6 +128,11 @@ fn Simulator.step_to(edit self, now: Duration) {
   claim has_no_overdue_fade(@board)
 
   @board.advance(now)
+  if @warms_at == now {
+    @board.warm_to(percent_after(now, @warm_up))
+    @warms_at = next_warming(now, @warm_up)
+  }
+
   if @measurement is some(measurement) and measurement.ends == now {
     deliver(edit @board, measurement)
     @measurement = none
@@ -179,6 +194,24 @@ pub fn Simulator.warmth(self) -> F64 { warmth_after(@board.uptime, @warm_up) }
 
 fn warmth_after(uptime: Duration, warm_up: WarmUpTime) -> F64 {
   1.0 - (-uptime.float_seconds() / warm_up.float_seconds()).exp()
+}
+
+fn percent_after(uptime: Duration, warm_up: WarmUpTime) -> Percent {
+  (warmth_after(uptime, warm_up) * 100.0).round().to_int(0, 100) else panic("warmth is a fraction")
+}
+
+// The first uptime at which the whole percent is higher than it is `now`, if it ever will be. This
+// is a search, because a logarithm would sometimes round to the wrong microsecond.
+fn next_warming(now: Duration, warm_up: WarmUpTime) -> Duration? {
+  present = percent_after(now, warm_up)
+  var early = now, late = warm_up * 6  // By then it rounds to 100.
+  if percent_after(late, warm_up) <= present { return none }
+  while late - early > 1us {
+    middle = early + (late - early) / 2
+    if percent_after(middle, warm_up) > present { late = middle } else { early = middle }
+  }
+
+  late
 }
 
 // What a perfect tuner would show for the voice's note, or none if there's nothing to hear.

@@ -23,6 +23,32 @@ test "a held note drifts as the board warms up, and then settles" (seed: Int) {
   expect (simulator.play(60) - warm).abs() <= 1
 }
 
+fn Simulator.check_warmth(self) {
+  expect F64(@board.upkeep.warmth) == (@warmth() * 100.0).round()
+}
+
+test "the firmware's warmth is the nearest whole percent, just before and after each rise" (
+  length: u8,
+) {
+  warm_up = each(each(1us, 1ms, 1s, 1h) * (1 + Int(length)), 231h)  // A logarithm gets 231h wrong.
+  var simulator = Simulator(Design { voices: 1, seed: 1, release: 1s, warm_up })
+  while simulator.next_event() is some(due) {
+    simulator.advance(due - 1us)
+    simulator.check_warmth()
+    simulator.advance(due)
+    simulator.check_warmth()
+  }
+
+  expect simulator.board.upkeep.warmth == 100
+}
+
+test "the longest warm-up goes on for as long as the clock does" {
+  longest = 1us * (1 << 60)
+  var simulator = Simulator(Design { voices: 1, seed: 1, release: 1s, warm_up: longest })
+  simulator.advance(longest)
+  expect simulator.board.upkeep.warmth == 63 and simulator.next_event() is none
+}
+
 test "the seed decides the oscillators" {
   errors = [1, 1, 2].map(seed => {
     var simulator = powered_on(1, seed)
@@ -71,7 +97,7 @@ test "an interrupted calibration starts again once its note has ended" {
   _ = simulator.play(64)
   simulator.wait(10s)
   expect simulator.board.voices.map(voice => voice.outcome) == [:untried, :interrupted]
-  expect simulator.next_event() is none
+  expect simulator.measurement is none and simulator.next_event() == simulator.warms_at
 
   simulator.operate((edit board) => board.leave(ann))
   simulator.wait(5s)
@@ -147,7 +173,7 @@ test "tuning is quick and close after 10 s of any warm-up, and at once in one of
   var simulator = Simulator(Design { voices: 1, seed, release: 1s, warm_up })
   simulator.wait(delay)
   simulator.tune(0)
-  while simulator.next_event() is some(due) { simulator.advance(due) }
+  while simulator.measurement is some(measurement) { simulator.advance(measurement.ends) }
 
   expect simulator.board.uptime - delay < 2s
   expect simulator.board.voices[0].outcome is :tuned
@@ -286,7 +312,7 @@ test "a voice that's broken or repaired during any reading is judged as it is af
   untuned = simulator.board.voices[0].corrections
   simulator.set_condition(0, before)
   simulator.tune(0)
-  while simulator.next_event() is some(due) {
+  while simulator.measurement?.ends is some(due) {
     var changed = copy simulator
     changed.set_condition(0, after)
     changed.wait(if after is :healthy { 2s } else { 1m })

@@ -47,8 +47,8 @@ pub fn revision_and_status() -> (Int, Status) {
   shared_state.read(Shared, state => (state.revision, Status.of(state.simulator)))
 }
 
-// Ends fades, measurements and the wait before tuning on time, so that watchers hear of them while
-// no requests arrive.
+// Ends fades, measurements and the wait before tuning on time, and warms the board, so that
+// watchers hear what comes of those while no requests arrive.
 pub fn keep_time() {
   while not tasks.is_canceled() {
     delay = change((edit simulator) => {

@@ -2,6 +2,7 @@
 import ./oscillator { Condition }
 import ./pitch { Note, PitchError }
 import ./simulator { Simulator }
+import ./upkeep { Percent }
 import ./voice { Activity, Outcome }
 
 pub table VoiceState | code: u8 {
@@ -23,13 +24,11 @@ pub data VoiceStatus {
   condition: Condition,
 }
 
-pub type Percent = Int where 0 <= it <= 100
-
 pub data Status { warmth: Percent, is_pedal_down: Bool, voices: List<VoiceStatus> }
 
 pub fn Status.of(simulator: Simulator) -> Status {
   Status {
-    warmth: (simulator.warmth() * 100.0).round().to_int(0, 100) else panic("warmth is a fraction"),
+    warmth: simulator.board.upkeep.warmth,
     is_pedal_down: simulator.board.is_pedal_down(),
     voices: List.filled_by(simulator.board.voices.size, index => voice_status(simulator, index)),
   }
