@@ -22,6 +22,7 @@ Every request gets one reply, in order. You can send more requests without waiti
 | 07 | TUNE_VOICE | voice | TUNING, or REFUSED 2 or 3 |
 | 08 | SET_CONDITION | voice, condition (see the voice record) | CONDITION_SET, or REFUSED 2 |
 | 09 | WATCH | | WATCHING |
+| 0B | GET_UPKEEP | | UPKEEP |
 
 SET_CONDITION breaks or repairs a simulated oscillator, so that you can see how your editor copes.
 The board only finds out when it next calibrates that voice. If it's doing so already, a change of
@@ -39,12 +40,16 @@ condition interrupts that calibration. A repair doesn't undo earlier failures, o
 | 86 | TUNING | how many voices now need tuning |
 | 88 | CONDITION_SET | voice, condition |
 | 89 | WATCHING | |
+| 8A | UPKEEP | step, warmth, the number of voices, and each voice's tuned warmth |
 | C1 | CHANGED | the same as STATUS |
 | FE | REFUSED | 1 every voice is retired, 2 no such voice, 3 that voice is retired. A refused request changes nothing |
 | FF | GOODBYE | 1 malformed request, 2 server full, 3 shutting down, 4 frame took over 10 s |
 
 A note's control number is interpolated from its voice's table. A perfect oscillator would need
 6400 + 400 × note, and that's what an untuned table holds.
+
+A voice's *tuned warmth* is the warmth at which its last successful calibration began, or FF if
+there's been none.
 
 TUNING comes at once. The voices are then calibrated one at a time, and a sounding voice waits until
 it's silent. A calibration that fails or is interrupted is tried again, and a third failure retires

@@ -110,19 +110,21 @@ pub type Board {
   claim every method except [record_reading] {
     every i, was in old @voices {
       @voices[i].corrections == was.corrections
+        and @voices[i].tuned_warmth == was.tuned_warmth
         and @voices[i].failures == was.failures
         and (@voices[i].needs_tuning or not was.needs_tuning)
     }
   }
 
-  // Nothing else adds to a calibration's readings either, and a new calibration has none.
+  // Nothing else adds to a calibration's readings either. A new calibration has none, and notes the
+  // warmth that it began at.
   claim every method except [record_reading] {
     every i, was in old @voices {
       if @voices[i].activity is :calibrating(search) {
         if was.is_calibrating() {
           identical(@voices[i].activity, was.activity)
         } else {
-          search.history.is_empty()
+          search.history.is_empty() and search.warmth == @upkeep.warmth
         }
       }
     }
@@ -373,7 +375,7 @@ pub fn Board.start_calibration(edit self) {
   if @voices.any(voice => voice.is_calibrating()) { return }
   index = @voices.find_min_by(voice => (not voice.is_ready_to_tune(), voice.since)) else return
   if not @voices[index].is_ready_to_tune() { return }
-  begin(edit @voices[index], :calibrating(Calibration()), edit @changes)
+  begin(edit @voices[index], :calibrating(Calibration(@upkeep.warmth)), edit @changes)
 }
 
 // If the voice is being calibrated, it goes back to wait behind the others that need tuning.
@@ -438,11 +440,20 @@ pub fn Board.record_reading(edit self, index: Size, reading: PitchError?) {
     }
   }
 
+  // The tuned warmth changes along with the table, to the warmth at which its calibration began.
+  claim if (old @voices)[index].activity is :calibrating(search) {
+    if search.after(reading) is :finished(_) {
+      @voices[index].tuned_warmth == search.warmth
+    } else {
+      @voices[index].tuned_warmth == (old @voices)[index].tuned_warmth
+    }
+  }
+
   // The reading joins that voice's calibration, and no table goes in unless it was read in tune.
   claim every i, was in old @voices { i == index or identical(@voices[i], was) }
   claim if (old @voices)[index].activity is :calibrating(search) {
     if @voices[index].activity is :calibrating(next) {
-      next.history == search.history_after(reading)
+      next.history == search.history_after(reading) and next.warmth == search.warmth
     } else {
       @voices[index].outcome is :failed(_)
         or was_read_in_tune(@voices[index].corrections, search.history_after(reading))
@@ -469,6 +480,7 @@ pub fn Board.record_reading(edit self, index: Size, reading: PitchError?) {
     :measuring(next) => voice.activity = :calibrating(next)
     :finished(corrections) => {
       voice.corrections = corrections
+      voice.tuned_warmth = calibration.warmth
       voice.outcome = :tuned
       voice.failures = 0
       voice.needs_tuning = false
@@ -489,6 +501,7 @@ spec fn is_as_new(voice: Voice) -> Bool {
   voice.activity is not :calibrating(_) | :retired
     and voice.outcome is :untried
     and voice.failures == 0
+    and voice.tuned_warmth is none
     and voice.corrections == CorrectionTable.untuned()
 }
 

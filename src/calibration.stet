@@ -2,6 +2,7 @@
 // table.
 import ./correction { CorrectionTable }
 import ./pitch { Control, PitchError }
+import ./upkeep { Percent }
 
 const tolerance = 1 * pitch.cent
 const max_readings = 16  // for each point, and enough to outlast the fastest drift of a good voice
@@ -15,6 +16,7 @@ pub data Observation { note: Int, control: Control, error: PitchError? }
 pub type History = ProofOnly<List<Observation>>
 
 pub type Calibration {
+  pub readonly warmth: Percent,  // the board's, when it began
   found: List<Control> = [],
   pub readonly control: Control,   // the guess to measure next
   pub readonly readings: Int = 0,  // how many this point has had
@@ -33,9 +35,9 @@ pub type Calibration {
 // `==` can't see the history, so a claim that includes it has to say `identical`.
 pub Calibration is Equal {
   fn equals(self, other: Calibration) -> Bool {
-    Calibration { found, control, readings, was_in_tune, history: _ } = self
-    (found, control, readings, was_in_tune)
-      == (other.found, other.control, other.readings, other.was_in_tune)
+    Calibration { warmth, found, control, readings, was_in_tune, history: _ } = self
+    (warmth, found, control, readings, was_in_tune)
+      == (other.warmth, other.found, other.control, other.readings, other.was_in_tune)
   }
 }
 
@@ -65,10 +67,10 @@ pub spec fn Calibration.history_after(self, reading: PitchError?) -> [Observatio
 
 pub type Progress = measuring(Calibration) | finished(CorrectionTable) | failed(Failure)
 
-pub fn Calibration.new() -> Calibration {
-  claim result.history.is_empty()
+pub fn Calibration.new(warmth: Percent) -> Calibration {
+  claim result.history.is_empty() and result.warmth == warmth
 
-  Calibration { control: pitch.ideal_control(0) }
+  Calibration { warmth, control: pitch.ideal_control(0) }
 }
 
 // The note that `control` is meant to play.
@@ -79,6 +81,7 @@ pub fn Calibration.note(self) -> Int { correction.point_note(@found.size) }
 pub fn Calibration.after(self, reading: PitchError?) -> Progress {
   claim never panics
   claim if result is :measuring(next) { next.history == @history_after(reading) }
+  claim if result is :measuring(next) { next.warmth == @warmth }
   claim if result is :finished(found) { was_read_in_tune(found, @history_after(reading)) }
   claim (result is :failed(:no_signal)) == (reading is none)
 
@@ -91,7 +94,7 @@ pub fn Calibration.after(self, reading: PitchError?) -> Progress {
   if readings == max_readings { return :failed(:unsteady) }
   adjustment = if is_in_tune { 0 } else { error / (pitch.semitone / pitch.controls_per_semitone) }
   control = Control.of(@control - adjustment) else return :failed(:out_of_range)
-  :measuring(Calibration { found: @found, control, readings, was_in_tune: is_in_tune, history })
+  :measuring(Calibration { ..self, control, readings, was_in_tune: is_in_tune, history })
 }
 
 fn Calibration.accept_point(self, history: History) -> Progress {
@@ -108,5 +111,5 @@ fn Calibration.accept_point(self, history: History) -> Progress {
 
   step = correction.point_spacing * pitch.controls_per_semitone
   control = Control.of(@control + step) else return :failed(:out_of_range)
-  :measuring(Calibration { found, control, history })
+  :measuring(Calibration { warmth: @warmth, found, control, history })
 }

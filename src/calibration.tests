@@ -1,6 +1,6 @@
 // Runs a calibration to its end, which has to come within 16 readings for each of 12 points.
 fn calibrate(read_counter: fn(Calibration) -> PitchError?) -> Progress {
-  var progress = Progress.measuring(Calibration())
+  var progress = Progress.measuring(Calibration(0))
   for _ in 0..12 * 16 {
     :measuring(calibration) = progress else break
     progress = calibration.after(read_counter(calibration))

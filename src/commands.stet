@@ -94,6 +94,7 @@ pub fn run(edit simulator: Simulator, caller: Caller, request: Request) -> Reply
       :condition_set(index, condition)
     }
     :watch => :watching
+    :get_upkeep => upkeep_reply(simulator.board)
   }
 }
 
@@ -110,3 +111,7 @@ fn tune_voice(edit board: Board, index: Size) -> Reply {
 }
 
 fn tuning_reply(board: Board) -> Reply { :tuning(board.voices.count(voice => voice.needs_tuning)) }
+
+fn upkeep_reply(board: Board) -> Reply {
+  :upkeep(board.upkeep, board.voices.map(voice => voice.tuned_warmth))
+}

@@ -500,6 +500,24 @@ test "requests that race during the wait outlast their callers, and are served i
   })
 }
 
+test "a voice's tuned warmth is where its last successful calibration began" {
+  from_power_on("--voices 2 --warm-up 60s", on => {
+    expect ask("a", [0x0B]) == [0x8A, 0, 0, 2, 0xFF, 0xFF]
+    wait_until(on + 6500ms)
+    _ = ask("a", [0x07, 1])
+    expect ask("a", [0x0B]) == [0x8A, 0, 10, 2, 0xFF, 0xFF]
+    wait_until(on + 16s)
+    expect ask("a", [0x0B]) == [0x8A, 0, 23, 2, 0xFF, 10]
+
+    // The first of these calibrations is interrupted, and the others fail.
+    _ = ask("a", [0x07, 1])
+    _ = ask("a", [0x08, 1, 1])
+    wait_until(on + 1m)
+    expect tuning_of(1) == (:retired, 0, 3, 3)
+    expect ask("a", [0x0B]) == [0x8A, 0, 63, 2, 0xFF, 10]
+  })
+}
+
 test "frames are answered in order, however they're split" {
   with_board(1, () => {
     status = frame(ask("a", [0x01]))
@@ -518,6 +536,7 @@ test "a malformed frame ends the connection, and what follows it is ignored" {
       [0, 2, 0x02, 128],
       [0, 2, 0x04, 2],
       [0, 3, 0x08, 0, 4],
+      [0, 2, 0x0B, 0],
       [255, 255],
     )
     reply = write_bytes("a", bad + frame([0x01]), 1s)

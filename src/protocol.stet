@@ -4,11 +4,12 @@ import ./correction { CorrectionTable }
 import ./oscillator { Condition }
 import ./pitch { Note, PitchError }
 import ./status { Status, VoiceStatus }
+import ./upkeep { Percent, Upkeep }
 import ./voice { Outcome }
 
 pub const header_size = 2
 pub const max_request_size = 3
-const absent: u8 = 0xFF  // stands for no note, or no voice
+const absent: u8 = 0xFF  // stands for no note, no voice or no tuned warmth
 
 pub type Request =
   | get_status
@@ -20,6 +21,7 @@ pub type Request =
   | tune_voice(voice: Size)
   | set_condition(voice: Size, condition: Condition)
   | watch
+  | get_upkeep
 
 pub type Reply =
   | status(Status)
@@ -30,6 +32,7 @@ pub type Reply =
   | tuning(waiting: Size)
   | condition_set(voice: Size, condition: Condition)
   | watching
+  | upkeep(upkeep: Upkeep, tuned_warmths: List<Percent?>)
   | changed(Status)
   | refused(Refusal)
   | goodbye(Goodbye)
@@ -72,6 +75,7 @@ fn parse_request(body: [u8]) -> Request? {
       :set_condition(voice, try Condition.all.first_where(condition => condition.code == code))
     }
     [0x09] => :watch
+    [0x0B] => :get_upkeep
     else => none
   }
 }
@@ -95,6 +99,10 @@ fn Reply.body(self) -> List<u8> {
     :tuning(waiting) => [0x86, u8(waiting)]
     :condition_set(voice, condition) => [0x88, u8(voice), condition.code]
     :watching => [0x89]
+    :upkeep(upkeep, tuned_warmths) => {
+      [0x8A, u8(upkeep.step), u8(upkeep.warmth), u8(tuned_warmths.size)]
+        + tuned_warmths.map(warmth => optional_byte(warmth))
+    }
     :changed(status) => [0xC1] + status_bytes(status)
     :refused(reason) => [0xFE, reason.code]
     :goodbye(reason) => [0xFF, reason.code]

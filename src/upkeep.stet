@@ -2,4 +2,7 @@
 
 pub type Percent = Int where 0 <= it <= 100
 
-pub data Upkeep { warmth: Percent = 0 }
+pub data Upkeep {
+  step: Percent = 0,  // 0 means that upkeep is off
+  warmth: Percent = 0,
+}

@@ -2,6 +2,7 @@
 import ./calibration { Calibration, Failure }
 import ./correction { CorrectionTable }
 import ./pitch { Note }
+import ./upkeep { Percent }
 
 // One connection. Its notes and its pedal are let go when it ends.
 pub data Caller { id: Int }
@@ -22,6 +23,7 @@ pub data Voice {
   // Orders the voices by when their activities began. The clock could give two the same time.
   since: Int = 0,
   corrections: CorrectionTable,
+  tuned_warmth: Percent? = none,  // at which the calibration that made its table began
   needs_tuning: Bool = false,
   outcome: Outcome = :untried,
   failures: Size = 0,  // calibrations that have failed since one last succeeded
