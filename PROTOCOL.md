@@ -22,6 +22,7 @@ Every request gets one reply, in order. You can send more requests without waiti
 | 07 | TUNE_VOICE | voice | TUNING, or REFUSED 2 or 3 |
 | 08 | SET_CONDITION | voice, condition (see the voice record) | CONDITION_SET, or REFUSED 2 |
 | 09 | WATCH | | WATCHING |
+| 0A | SET_UPKEEP | step: 0 off, 1 to 100 on | UPKEEP |
 | 0B | GET_UPKEEP | | UPKEEP |
 
 SET_CONDITION breaks or repairs a simulated oscillator, so that you can see how your editor copes.
@@ -48,9 +49,6 @@ condition interrupts that calibration. A repair doesn't undo earlier failures, o
 A note's control number is interpolated from its voice's table. A perfect oscillator would need
 6400 + 400 × note, and that's what an untuned table holds.
 
-A voice's *tuned warmth* is the warmth at which its last successful calibration began, or FF if
-there's been none.
-
 TUNING comes at once. The voices are then calibrated one at a time, and a sounding voice waits until
 it's silent. A calibration that fails or is interrupted is tried again, and a third failure retires
 the voice. A healthy voice takes under two seconds, but an unstable one can take three for each try.
@@ -76,6 +74,26 @@ or if there was none, 190 s after it was last heard from.
 A caller that's dropped in those ways gets no GOODBYE. Nor does a connection that begins with an HTTP
 request line, or as TLS or STUN does: it's just closed, so that a web page can't play the board.
 
+## Upkeep
+
+With upkeep on, the board tunes its voices by itself as it warms up. The *step* says how often. It
+starts at 0, which is off, is shared by all callers, and outlasts whoever set it. For example, the
+frame `00 02 0A 0A` turns upkeep on with a step of 10, and `00 02 0A 00` turns it off.
+
+A voice's *tuned warmth* is the warmth, as STATUS gives it, at which its last successful calibration
+began, or FF if there's been none. It's recorded with upkeep off too. With upkeep on, a voice that
+isn't retired is *stale* if it has no tuned warmth, or if the warmth is at least the step above it.
+
+- A voice needs tuning exactly when it's stale or a caller's request for it stands. It goes stale on
+  time even if nobody sends anything, and watchers are sent CHANGED.
+- A stale voice is calibrated just as one that was asked for is. If it's already stale again when it
+  finishes, it gets its new table and waits behind the others.
+- A new step takes effect at once. If a voice then no longer needs tuning, any calibration of it is
+  interrupted. Watchers hear of a new step only if a voice record changes.
+- A request counts even if the voice was already stale or being calibrated. It stands, whatever the
+  step, until that voice next finishes a calibration successfully or is retired.
+- A voice that never falls silent, as when one note is held or keeps repeating, stays stale.
+
 ## A voice record
 
 | Bytes | Field | Values |
@@ -83,7 +101,7 @@ request line, or as TLS or STUN does: it's just closed, so that a web page can't
 | 1 | state | 0 silent, 1 held, 2 fading, 3 sustained by the pedal, 4 calibrating, 5 retired |
 | 1 | note | FF if it has none |
 | 4 | pitch error | |
-| 1 | needs tuning | 1 from a request until its calibration is over, or else 0 |
-| 1 | last calibration | 0 none yet, 1 tuned, 2 interrupted by a note or a change of condition, 3 no signal, 4 out of range, 5 unsteady |
+| 1 | needs tuning | 1 if it's stale or a request for it stands, or else 0 |
+| 1 | last calibration | 0 none yet, 1 tuned, 2 interrupted by a note, a change of condition or a new step, 3 no signal, 4 out of range, 5 unsteady |
 | 1 | failures | how many calibrations have failed since one last succeeded |
 | 1 | condition | 0 healthy, 1 dead, 2 stuck near middle C, 3 unstable by half a semitone |

@@ -112,7 +112,7 @@ pub type Board {
       @voices[i].corrections == was.corrections
         and @voices[i].tuned_warmth == was.tuned_warmth
         and @voices[i].failures == was.failures
-        and (@voices[i].needs_tuning or not was.needs_tuning)
+        and (@voices[i].is_requested or not was.is_requested)
     }
   }
 
@@ -156,7 +156,7 @@ pub type Board {
   // A request for tuning stands until the voice has been tuned or retired.
   claim every method {
     every i, was in old @voices {
-      if was.needs_tuning and not @voices[i].needs_tuning {
+      if was.is_requested and not @voices[i].is_requested {
         was.is_calibrating()
           and not @voices[i].is_calibrating()
           and (@voices[i].outcome is :tuned or @voices[i].is_retired())
@@ -164,10 +164,11 @@ pub type Board {
     }
   }
 
-  // No voice is calibrated unasked.
-  claim every voice in @voices { voice.needs_tuning or voice.activity is not :calibrating(_) }
+  // No voice is calibrated unless it's stale or a caller asked.
+  claim every voice in @voices { voice.needs_tuning(@upkeep) or not voice.is_calibrating() }
+  claim every method except [set_step] { @upkeep.step == (old @upkeep).step }
   claim every method except [request_tuning] {
-    every i, was in old @voices { was.needs_tuning or not @voices[i].needs_tuning }
+    every i, was in old @voices { was.is_requested or not @voices[i].is_requested }
   }
 
   // Until the wait is over, no voice is calibrated, and none is judged or given a new table.
@@ -175,7 +176,7 @@ pub type Board {
   claim every method { @tuning_starts == old @tuning_starts }
 
   // Nobody waits for a retired voice to be tuned.
-  claim every voice in @voices { not (voice.is_retired() and voice.needs_tuning) }
+  claim every voice in @voices { not (voice.is_retired() and voice.is_requested) }
 
 pub fn Board.new(
   voice_count: VoiceCount,
@@ -183,9 +184,9 @@ pub fn Board.new(
   tuning_starts: Duration = 0s,
 ) -> Board {
   claim result.voices.size == voice_count and result.release_time == release_time
-  claim result.tuning_starts == tuning_starts
+  claim result.tuning_starts == tuning_starts and result.upkeep == Upkeep { step: 0, warmth: 0 }
   claim every voice in result.voices {
-    voice.activity is :silent and voice.failures == 0 and not voice.needs_tuning
+    voice.activity is :silent and voice.failures == 0 and not voice.is_requested
   }
 
   untuned = Voice { corrections: CorrectionTable.untuned() }
@@ -355,10 +356,28 @@ pub fn Board.warm_to(edit self, warmth: Percent) {
 pub fn Board.request_tuning(edit self, index: Size) {
   require index < @voices.size
   claim keeps_playing(old @voices, @voices)
-  claim @voices[index].needs_tuning or @voices[index].is_retired()
+  claim @voices[index].is_requested or @voices[index].is_retired()
   claim every i, was in old @voices { i == index or identical(@voices[i], was) }
 
-  @voices[index].needs_tuning = not @voices[index].is_retired()
+  @voices[index].is_requested = not @voices[index].is_retired()
+}
+
+pub fn Board.set_step(edit self, step: Percent) {
+  claim @upkeep.step == step and keeps_playing(old @voices, @voices)
+
+  // All that it does to the voices is to interrupt a calibration that's no longer needed.
+  claim every i, was in old @voices {
+    if was.is_calibrating() and not was.needs_tuning(@upkeep) {
+      @voices[i].activity is :silent and @voices[i].outcome is :interrupted
+    } else {
+      identical(@voices[i], was)
+    }
+  }
+
+  upkeep = Upkeep { ..@upkeep, step }
+  unneeded = @voices.find_where(voice => voice.is_calibrating() and not voice.needs_tuning(upkeep))
+  if unneeded is some(index) { @interrupt_calibration(index) }
+  @upkeep = upkeep
 }
 
 // Gives the counter, if it's free, to the waiting voice that has been silent longest. So a caller
@@ -367,14 +386,15 @@ pub fn Board.start_calibration(edit self) {
   claim keeps_playing(old @voices, @voices)
 
   // Once the wait is over, the counter isn't left idle while a silent voice needs it.
-  claim if (old @voices).any(voice => voice.needs_tuning and voice.activity is :silent) {
+  claim if (old @voices).any(voice => voice.needs_tuning(@upkeep) and voice.activity is :silent) {
     @uptime < @tuning_starts or @voices.any(voice => voice.is_calibrating())
   }
 
   if @wait_end() is not none { return }
   if @voices.any(voice => voice.is_calibrating()) { return }
-  index = @voices.find_min_by(voice => (not voice.is_ready_to_tune(), voice.since)) else return
-  if not @voices[index].is_ready_to_tune() { return }
+  index =
+    @voices.find_min_by(voice => (not voice.is_ready_to_tune(@upkeep), voice.since)) else return
+  if not @voices[index].is_ready_to_tune(@upkeep) { return }
   begin(edit @voices[index], :calibrating(Calibration(@upkeep.warmth)), edit @changes)
 }
 
@@ -460,9 +480,9 @@ pub fn Board.record_reading(edit self, index: Size, reading: PitchError?) {
     }
   }
 
-  // A finished calibration settles its request, so the voice isn't tuned again unasked.
+  // A finished calibration settles its request, so only going stale can bring on another.
   claim if (old @voices)[index].activity is :calibrating(search) {
-    if search.after(reading) is :finished(_) { not @voices[index].needs_tuning }
+    if search.after(reading) is :finished(_) { not @voices[index].is_requested }
   }
 
   // Failures are counted since the last success, and only a calibration that fails adds one.
@@ -483,14 +503,14 @@ pub fn Board.record_reading(edit self, index: Size, reading: PitchError?) {
       voice.tuned_warmth = calibration.warmth
       voice.outcome = :tuned
       voice.failures = 0
-      voice.needs_tuning = false
+      voice.is_requested = false
       begin(edit voice, :silent, edit @changes)
     }
     :failed(reason) => {
       voice.outcome = :failed(reason)
       voice.failures += 1
       is_hopeless = voice.failures >= failures_to_retire
-      voice.needs_tuning = not is_hopeless
+      if is_hopeless { voice.is_requested = false }
       begin(edit voice, if is_hopeless { :retired } else { :silent }, edit @changes)
     }
   }

@@ -121,7 +121,7 @@ test "a table is replaced at a calibration's last reading" {
   expect board.voices[0].corrections == CorrectionTable.untuned()
   board.record_reading(0, 0)
   expect board.voices[0].corrections.control(60) == pitch.ideal_control(60) - 40
-  expect board.voices[0].outcome is :tuned and not board.voices[0].needs_tuning
+  expect board.voices[0].outcome is :tuned and not board.voices[0].is_requested
 }
 
 test "a calibration that fails at its last reading keeps the old table" {
@@ -140,7 +140,7 @@ test "a note interrupts a calibration only to avoid cutting off another note" {
   board.almost_calibrate(1)
   expect board.press(64, ann) == Assignment { voice: 2, stolen: none }
   expect board.press(67, ann) == Assignment { voice: 1, stolen: none }
-  expect board.voices[1].outcome is :interrupted and board.voices[1].needs_tuning
+  expect board.voices[1].outcome is :interrupted and board.voices[1].is_requested
   expect board.voices[1].corrections == CorrectionTable.untuned()
 }
 
@@ -152,6 +152,70 @@ test "repeated requests don't starve the last voice" {
     board.almost_calibrate(turn % 3)
     board.record_reading(turn % 3, 0)
   }
+}
+
+fn Board.finish_calibration(edit self, index: Size) {
+  @almost_calibrate(index)
+  @record_reading(index, 0)
+  @start_calibration()
+}
+
+fn Board.needs(self) -> List<Bool> { @voices.map(voice => voice.needs_tuning(@upkeep)) }
+
+test "a tuned voice is stale from just a step above the warmth where its calibration began" {
+  (began, step) = each((0, 1), (7, 10), (0, 100), (99, 1))
+  var board = playing(1, [])
+  board.warm_to(began)
+  board.set_step(step)
+  board.start_calibration()
+  board.warm_to(began + step - 1)
+  board.finish_calibration(0)
+  expect board.needs() == [false]
+  board.warm_to(began + step)
+  expect board.needs() == [true]
+  board.set_step(0)
+  expect board.needs() == [false]
+}
+
+test "a voice that's stale again as it finishes gets its table, and waits behind the others" {
+  var board = playing(2, [])
+  board.set_step(1)
+  board.start_calibration()
+  board.warm_to(1)
+  board.finish_calibration(0)
+  expect board.voices[0].corrections != CorrectionTable.untuned()
+  expect board.needs() == [true, true] and board.calibrating() == 1
+  board.finish_calibration(1)
+  expect board.needs() == [true, false] and board.calibrating() == 0
+}
+
+test "a new step interrupts a calibration only if its voice is then neither stale nor asked for" {
+  var board = playing(1, [])
+  board.tune_all()
+  board.finish_calibration(0)
+  board.warm_to(10)
+  board.set_step(5)
+  board.start_calibration()
+  board.set_step(10)
+  expect board.calibrating() == 0
+
+  is_asked_for = each(true, false)
+  if is_asked_for { board.request_tuning(0) }
+  board.set_step(11)
+  expect board.needs() == [is_asked_for] and board.voices[0].is_calibrating() == is_asked_for
+  expect board.voices[0].outcome == if is_asked_for { :tuned } else { :interrupted }
+}
+
+test "a stale voice's failed calibration neither makes a request nor settles one" {
+  var board = playing(1, [])
+  board.set_step(10)
+  is_asked_for = each(true, false)
+  if is_asked_for { board.request_tuning(0) }
+  board.start_calibration()
+  board.record_reading(0, none)
+  expect board.needs() == [true]
+  board.set_step(0)
+  expect board.needs() == [is_asked_for] and board.voices[0].failures == 1
 }
 
 fn Board.fail_calibrations(edit self, index: Size, times: Int) {

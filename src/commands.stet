@@ -32,10 +32,16 @@ pub fn run(edit simulator: Simulator, caller: Caller, request: Request) -> Reply
   claim request is :set_pedal(_)
     or simulator.board.pedal_holder == (old simulator.board).pedal_holder
 
-  // A voice is only marked for tuning by a request that names it.
+  // Only SET_UPKEEP changes the step, and no request changes the warmth.
+  claim simulator.board.upkeep.warmth == (old simulator.board).upkeep.warmth
+  claim simulator.board.upkeep.step
+    == if request is :set_upkeep(step) { step } else { (old simulator.board).upkeep.step }
+
+  // A voice is only asked for by a request that names it, and no later one takes that back.
   claim every i, was in (old simulator.board).voices {
-    if simulator.board.voices[i].needs_tuning and not was.needs_tuning {
-      request is :tune_all or (request is :tune_voice(named) and named == i)
+    if simulator.board.voices[i].is_requested != was.is_requested {
+      not was.is_requested
+        and (request is :tune_all or (request is :tune_voice(named) and named == i))
     }
   }
 
@@ -60,11 +66,11 @@ pub fn run(edit simulator: Simulator, caller: Caller, request: Request) -> Reply
   }
 
   claim if request is :tune_all {
-    every voice in simulator.board.voices { voice.needs_tuning or voice.is_retired() }
+    every voice in simulator.board.voices { voice.is_requested or voice.is_retired() }
   }
 
   claim if request is :tune_voice(index) and index < simulator.board.voices.size {
-    simulator.board.voices[index].needs_tuning or simulator.board.voices[index].is_retired()
+    simulator.board.voices[index].is_requested or simulator.board.voices[index].is_retired()
   }
 
   match request {
@@ -94,6 +100,10 @@ pub fn run(edit simulator: Simulator, caller: Caller, request: Request) -> Reply
       :condition_set(index, condition)
     }
     :watch => :watching
+    :set_upkeep(step) => {
+      simulator.operate((edit board) => board.set_step(step))
+      upkeep_reply(simulator.board)
+    }
     :get_upkeep => upkeep_reply(simulator.board)
   }
 }
@@ -110,7 +120,9 @@ fn tune_voice(edit board: Board, index: Size) -> Reply {
   tuning_reply(board)
 }
 
-fn tuning_reply(board: Board) -> Reply { :tuning(board.voices.count(voice => voice.needs_tuning)) }
+fn tuning_reply(board: Board) -> Reply {
+  :tuning(board.voices.count(voice => voice.needs_tuning(board.upkeep)))
+}
 
 fn upkeep_reply(board: Board) -> Reply {
   :upkeep(board.upkeep, board.voices.map(voice => voice.tuned_warmth))

@@ -140,7 +140,7 @@ fn worst_error(simulator: Simulator, index: Size) -> Int {
 fn check_tuning(was: Voice, simulator: Simulator, index: Size) {
   now = simulator.board.voices[index]
   is_broken = simulator.oscillators[index].condition is not :healthy
-  was_just_tuned = was.needs_tuning and not now.needs_tuning and not now.is_retired()
+  was_just_tuned = was.is_requested and not now.is_requested and not now.is_retired()
   if was_just_tuned {
     expect now.outcome is :tuned and now.failures == 0
     expect not is_broken and worst_error(simulator, index) <= 3 * pitch.cent
@@ -183,7 +183,7 @@ test "the sessions reach each way that a tuned voice's next calibration can end"
 
 test "any frame is either malformed or answered, and a refusal changes nothing" (fields: [u8; 2]) {
   before = Simulator(Design { voices: 2, seed: 1, release: 1s, warm_up: 1m })
-  for kind in 0..12 {
+  for kind in 0..13 {
     for size in 1..=3 {
       parsed = protocol.parse_frame([0, u8(size), u8(kind), fields[0], fields[1]])
       expect parsed is not :incomplete

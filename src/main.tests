@@ -536,6 +536,8 @@ test "a malformed frame ends the connection, and what follows it is ignored" {
       [0, 2, 0x02, 128],
       [0, 2, 0x04, 2],
       [0, 3, 0x08, 0, 4],
+      [0, 1, 0x0A],
+      [0, 2, 0x0A, 101],
       [0, 2, 0x0B, 0],
       [255, 255],
     )

@@ -21,6 +21,7 @@ pub type Request =
   | tune_voice(voice: Size)
   | set_condition(voice: Size, condition: Condition)
   | watch
+  | set_upkeep(step: Percent)
   | get_upkeep
 
 pub type Reply =
@@ -75,6 +76,7 @@ fn parse_request(body: [u8]) -> Request? {
       :set_condition(voice, try Condition.all.first_where(condition => condition.code == code))
     }
     [0x09] => :watch
+    [0x0A, step] => :set_upkeep(try Percent.of(step))
     [0x0B] => :get_upkeep
     else => none
   }

@@ -26,7 +26,7 @@ pub type Simulator {
 
   // Once the wait is over, the counter is never idle while a silent voice needs tuning.
   claim if @board.uptime >= @board.tuning_starts and @measurement is none {
-    every voice in @board.voices { not voice.is_ready_to_tune() }
+    every voice in @board.voices { not voice.is_ready_to_tune(@board.upkeep) }
   }
 
   // That would mean little if the wait could be any length.

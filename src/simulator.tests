@@ -183,7 +183,7 @@ test "tuning is quick and close after 10 s of any warm-up, and at once in one of
 // Runs a board with one healthy voice to the moment that its tuning is over, and judges it then.
 fn Simulator.check_tunes_well(edit self) {
   failures = @board.voices[0].failures
-  while @board.voices[0].needs_tuning {
+  while @board.voices[0].is_requested {
     @advance(@next_event() else panic("the request was lost"))
     expect @board.voices[0].failures <= failures
   }
@@ -238,7 +238,7 @@ test "a request during the wait only marks its voice, whose calibration starts a
   (warm_up, wait) =
     each((1ms, 10ms), (100ms, 1s), (999ms, 9990ms), (1s, 10s), (1001ms, 10s), (14_999ms, 10s))
   var simulator = Simulator(Design { voices: 1, seed: 1, release: 1s, warm_up })
-  marked = Voice { ..simulator.board.voices[0], needs_tuning: true }
+  marked = Voice { ..simulator.board.voices[0], is_requested: true }
   simulator.set_condition(0, condition)
   simulator.advance(wait * moment / 256)
   simulator.tune(0)

@@ -27,6 +27,13 @@ pub data VoiceStatus {
 pub data Status { warmth: Percent, is_pedal_down: Bool, voices: List<VoiceStatus> }
 
 pub fn Status.of(simulator: Simulator) -> Status {
+  // Callers are shown the warmth that upkeep goes by, and just the voices that need tuning.
+  claim result.warmth == simulator.board.upkeep.warmth
+  claim result.voices.size == simulator.board.voices.size
+  claim every i, voice in simulator.board.voices {
+    result.voices[i].needs_tuning == voice.needs_tuning(simulator.board.upkeep)
+  }
+
   Status {
     warmth: simulator.board.upkeep.warmth,
     is_pedal_down: simulator.board.is_pedal_down(),
@@ -49,7 +56,7 @@ fn voice_status(simulator: Simulator, index: Size) -> VoiceStatus {
     state: state_of(voice.activity),
     note: voice.note(),
     pitch_error: simulator.pitch_error(index),
-    needs_tuning: voice.needs_tuning,
+    needs_tuning: voice.needs_tuning(simulator.board.upkeep),
     outcome: voice.outcome,
     failures: voice.failures,
     condition: simulator.oscillators[index].condition,

@@ -6,3 +6,5 @@ pub data Upkeep {
   step: Percent = 0,  // 0 means that upkeep is off
   warmth: Percent = 0,
 }
+
+pub fn Upkeep.is_on(self) -> Bool { @step > 0 }

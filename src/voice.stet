@@ -2,7 +2,7 @@
 import ./calibration { Calibration, Failure }
 import ./correction { CorrectionTable }
 import ./pitch { Note }
-import ./upkeep { Percent }
+import ./upkeep { Percent, Upkeep }
 
 // One connection. Its notes and its pedal are let go when it ends.
 pub data Caller { id: Int }
@@ -24,7 +24,7 @@ pub data Voice {
   since: Int = 0,
   corrections: CorrectionTable,
   tuned_warmth: Percent? = none,  // at which the calibration that made its table began
-  needs_tuning: Bool = false,
+  is_requested: Bool = false,     // a caller's request for tuning stands
   outcome: Outcome = :untried,
   failures: Size = 0,  // calibrations that have failed since one last succeeded
 }
@@ -48,7 +48,28 @@ pub fn Voice.is_calibrating(self) -> Bool { @activity is :calibrating(_) }
 
 pub fn Voice.is_retired(self) -> Bool { @activity is :retired }
 
-pub fn Voice.is_ready_to_tune(self) -> Bool { @needs_tuning and @activity is :silent }
+fn Voice.is_stale(self, upkeep: Upkeep) -> Bool {
+  if not upkeep.is_on() or @is_retired() { return false }
+  tuned_warmth = @tuned_warmth else return true
+  upkeep.warmth - tuned_warmth >= upkeep.step
+}
+
+pub fn Voice.needs_tuning(self, upkeep: Upkeep) -> Bool {
+  // The board's claims rest on this meaning of "needs tuning".
+  claim if upkeep.step == 0 or @activity is :retired {
+    result == @is_requested
+  } else if @tuned_warmth is some(tuned) and upkeep.warmth < tuned + upkeep.step {
+    result == @is_requested
+  } else {
+    result
+  }
+
+  @is_requested or @is_stale(upkeep)
+}
+
+pub fn Voice.is_ready_to_tune(self, upkeep: Upkeep) -> Bool {
+  @activity is :silent and @needs_tuning(upkeep)
+}
 
 // Ranks the harm done by playing `note` on this voice. A new note goes where it's least.
 pub fn Voice.cost_to_take(self, note: Note) -> Int {
