@@ -518,6 +518,120 @@ test "a voice's tuned warmth is where its last successful calibration began" {
   })
 }
 
+test "upkeep tunes a new board, and outlasts the caller that turned it on" {
+  from_power_on("", on => {
+    never_tuned = List.filled(8, u8(0xFF))
+    expect ask("a", [0x0B]) == [0x8A, 0, 0, 8] + never_tuned
+    expect ask("a", [0x0A, 10]) == [0x8A, 10, 0, 8] + never_tuned
+    expect states()[0] == :calibrating
+    expect records(ask("a", [0x01])).all(record => record[6] == 1)
+    expect ask("a", [0x0A, 0x65]) == [0xFF, 1]
+
+    wait_until(on + 16s)
+    upkeep = ask("b", [0x0B])
+    expect upkeep[1] == 10 and upkeep[4] == 0
+    for voice in 0..8 { expect tuning_of(voice) == (:silent, 0, 1, 0) }
+  })
+}
+
+// Checks that the watcher is sent nothing until `time`, and then is shown a voice calibrating.
+fn check_starts_at(time: MonotonicTime) {
+  expect changes("editor", time - 10ms - Clock.monotonic()).is_empty()
+  expect changes("editor", 20ms) == [[:calibrating]]
+}
+
+test "a voice goes stale on time while nobody sends anything, and a dead one is then retired" {
+  from_power_on("--voices 1 --warm-up 60s", on => {
+    _ = write_bytes("editor", frame([0x0A, 10]) + frame([0x09]), 1s)
+    expect changes("editor", on + 2s - Clock.monotonic()) == [[:silent]]
+    check_starts_at(on + 5990ms)
+    expect changes("editor", 2s) == [[:silent]]
+    check_starts_at(on + 13_010ms)
+    expect changes("editor", on + 16s - Clock.monotonic()) == [[:silent]]
+    expect ask("a", [0x0B]) == [0x8A, 10, 0x17, 1, 0x14]
+
+    corrections = ask("a", [0x05, 0])
+    _ = ask("a", [0x08, 0, 1])
+    wait_until(on + 23s)
+    expect tuning_of(0) == (:retired, 0, 3, 3)
+    expect ask("a", [0x05, 0]) == corrections and ask("a", [0x0B])[4] == 0x14
+  })
+}
+
+test "a watcher isn't told of a step that changes no record, but is when the voice goes stale" {
+  from_power_on("--voices 1 --warm-up 60s", on => {
+    _ = ask("a", [0x0A, each(0, 100)])
+    _ = ask("a", [0x06])
+    wait_until(on + 2s)
+    _ = write_bytes("editor", frame([0x09]), 1s)
+    _ = ask("a", [0x0A, 10])
+    check_starts_at(on + 5990ms)
+  })
+}
+
+test "a held note's voice shows that it's stale, and is tuned once the note ends" {
+  from_power_on("--voices 2 --warm-up 60s", on => {
+    _ = ask("a", [0x0A, 10])
+    wait_until(on + 4500ms)
+    expect ask("a", [0x02, 60])[..4] == [0x82, 60, 0, 0xFF]
+    corrections = ask("a", [0x05, 0])
+    expect ask("a", [0x0B])[4..] == [0, 2]
+    wait_until(on + 9700ms)
+    expect tuning_of(0) == (:held, 1, 1, 0) and ask("a", [0x05, 0]) == corrections
+    expect ask("a", [0x0B])[4..] == [0, 12]
+    expect ask("a", [0x03, 60]) == [0x83, 60, 0]
+    wait_until(on + 12500ms)
+    expect tuning_of(0) == (:silent, 0, 1, 0) and ask("a", [0x0B])[4] == 16
+  })
+}
+
+test "stale voices wait out a fast warm-up, and turning upkeep off leaves a request standing" {
+  from_power_on("--voices 3 --warm-up 3s", on => {
+    _ = ask("a", [0x0A, 5])
+    for voice in 0..3 { expect tuning_of(voice) == (:silent, 1, 0, 0) }
+    expect ask("a", [0x07, 1]) == [0x86, 3]
+    wait_until(on + 1s)
+    _ = ask("a", [0x0A, 0])
+    expect records(ask("a", [0x01])).map(record => record[6]) == [0, 1, 0]
+    wait_until(on + 12s)
+    expect ask("a", [0x0B]) == [0x8A, 0, 0x62, 3, 0xFF, 0x60, 0xFF]
+  })
+}
+
+test "turning upkeep off interrupts a calibration that nobody asked for" {
+  from_power_on("--voices 1", on => {
+    _ = ask("a", [0x0A, 10])
+    wait_until(on + 300ms)
+    expect ask("a", [0x0A, 0]) == [0x8A, 0, 0, 1, 0xFF]
+    expect tuning_of(0) == (:silent, 0, 2, 0)
+    expect ask("a", [0x05, 0]) == untuned_table(0)
+  })
+}
+
+test "a request for a voice that upkeep is calibrating keeps that going when upkeep is off" {
+  from_power_on("--voices 1", on => {
+    _ = ask("a", [0x0A, 10])
+    wait_until(on + 200ms)
+    _ = ask("a", [0x07, 0])
+    _ = ask("a", [0x0A, 0])
+    expect tuning_of(0) == (:calibrating, 1, 0, 0)
+    wait_until(on + 2s)
+    expect tuning_of(0) == (:silent, 0, 1, 0)
+  })
+}
+
+test "a request that races with changes of step is never lost" {
+  with_board(2, () => {
+    requests: List<List<u8>> = [[0x0A, 10], [0x07, 1], [0x0A, 0], [0x0A, 100]]
+    replies = simulate(only: [], () => tasks.map_index(4, i => ask("caller-{i}", requests[i])))
+    for i in [0, 2, 3] { expect replies[i][..2] == [0x8A, requests[i][1]] }
+    _ = ask("a", [0x0A, 0])
+    wait(3s)
+    expect tuning_of(1) == (:silent, 0, 1, 0)
+    expect ask("a", [0x05, 0]) == untuned_table(0)
+  })
+}
+
 test "frames are answered in order, however they're split" {
   with_board(1, () => {
     status = frame(ask("a", [0x01]))
