@@ -94,6 +94,20 @@ isn't retired is *stale* if it has no tuned warmth, or if the warmth is at least
   step, until that voice next finishes a calibration successfully or is retired.
 - A voice that never falls silent, as when one note is held or keeps repeating, stays stale.
 
+With upkeep on, the board also *spares* one voice: the one being calibrated or, if there's none, the
+one whose key came up first among fading voices that need tuning. A note that's still sounding keeps
+its voice, even a spared one. Any other takes the first of these:
+
+1. A silent voice with no failures. First come those that don't need tuning, then those with a tuned
+   warmth, and then the rest.
+2. A fading voice that isn't spared.
+3. The spared voice.
+4. A silent voice with failures.
+5. A voice that the pedal sustains.
+6. A held voice.
+
+So a fading note may be cut off while the spared voice, or one with failures, has no note.
+
 ## A voice record
 
 | Bytes | Field | Values |

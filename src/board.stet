@@ -222,18 +222,74 @@ pub fn Board.press(edit self, note: Note, caller: Caller) -> Assignment? {
     other == note or every voice in old @voices { voice.activity is :held(_, _) | :retired }
   }
 
-  // No note at all is cut off while there's a silent voice.
-  claim if result is some(given) and (old @voices)[given.voice].note() is some(other) {
-    other == note or every voice in old @voices { voice.is_sounding() or voice.is_retired() }
+  // No held or sustained note is cut off while a voice is silent, calibrating or fading.
+  claim if result is some(given) and given.stolen is not none {
+    (old @voices)[given.voice].activity is :fading(_, _)
+      or every voice in old @voices { voice.activity is :held(_, _) | :sustained(_) | :retired }
   }
 
-  index = try @voices.find_min_by(voice => (voice.cost_to_take(note), voice.since))
+  // No note at all is cut off while a working voice has none, unless upkeep is on and that voice is
+  // being calibrated or has failures.
+  claim if result is some(given) and (old @voices)[given.voice].note() is some(other) {
+    other == note or every voice in old @voices {
+      voice.is_sounding()
+        or voice.is_retired()
+        or (@upkeep.step > 0 and (voice.is_calibrating() or voice.failures > 0))
+    }
+  }
+
+  // With upkeep on, a new note doesn't go to a voice that needs tuning while a good one is silent.
+  claim if @upkeep.step > 0 and result is some(given) {
+    taken = (old @voices)[given.voice]
+    taken.note() == note
+      or is_silent_and_good(taken, @upkeep)
+      or every voice in old @voices { not is_silent_and_good(voice, @upkeep) }
+  }
+
+  // Nor does it interrupt a calibration while a voice is fading, or is silent with no failures.
+  claim if @upkeep.step > 0
+      and result is some(given)
+      and (old @voices)[given.voice].is_calibrating() {
+    every voice in old @voices {
+      not voice.is_fading() and (voice.activity is not :silent or voice.failures > 0)
+    }
+  }
+
+  // Nor, while there's another fading note, does it cut off the one that's next to be tuned.
+  claim if @upkeep.step > 0 and result is some(given) and given.stolen is not none {
+    if is_next_to_tune(old @voices, given.voice, @upkeep) {
+      every i, was in old @voices { i == given.voice or not was.is_fading() }
+    }
+  }
+
+  index = try @cheapest_voice(note)
   if @voices[index].is_retired() { return none }
 
   previous = @voices[index].note()
   if @voices[index].is_calibrating() { @voices[index].outcome = :interrupted }
   begin(edit @voices[index], :held(note, caller), edit @changes)
   Assignment { voice: index, stolen: if previous == note { none } else { previous } }
+}
+
+fn Board.cheapest_voice(self, note: Note) -> Int? {
+  if not @upkeep.is_on() {
+    return @voices.find_min_by(voice => (voice.cost_to_take(note), voice.since))
+  }
+
+  spared = @spared_voice()
+  ranks = List.filled_by(@voices.size, index => {
+    voice = @voices[index]
+    (voice.cost_with_upkeep(note, @upkeep, is_spared: spared == index), voice.since)
+  })
+
+  ranks.find_min_by(rank => rank)
+}
+
+// The voice that upkeep keeps from new notes if it can, so that steady playing can't stop tuning.
+fn Board.spared_voice(self) -> Int? {
+  if @voices.find_where(voice => voice.is_calibrating()) is some(index) { return index }
+  index = try @voices.find_min_by(voice => (not voice.is_fading_to_tune(@upkeep), voice.since))
+  if @voices[index].is_fading_to_tune(@upkeep) { index } else { none }
 }
 
 // Returns the voice that was holding the note, if one was.
@@ -523,6 +579,23 @@ spec fn is_as_new(voice: Voice) -> Bool {
     and voice.failures == 0
     and voice.tuned_warmth is none
     and voice.corrections == CorrectionTable.untuned()
+}
+
+spec fn is_silent_and_good(voice: Voice, upkeep: Upkeep) -> Bool {
+  voice.activity is :silent and voice.failures == 0 and not voice.needs_tuning(upkeep)
+}
+
+// The counter is free, and of the fading voices that need tuning, this one's key came up first.
+spec fn is_next_to_tune(voices: [Voice], index: Int, upkeep: Upkeep) -> Bool {
+  0 <= index < voices.size
+    and voices[index].is_fading()
+    and voices[index].needs_tuning(upkeep)
+    and every i, other in voices {
+      not other.is_calibrating()
+        and if i != index and other.is_fading() and other.needs_tuning(upkeep) {
+          other.since > voices[index].since
+        }
+    }
 }
 
 // What becomes of a note whose key is up.

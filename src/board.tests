@@ -251,3 +251,50 @@ test "a success clears earlier failures, and an interruption isn't one" {
   board.fail_calibrations(0, 2)
   expect not board.voices[0].is_retired()
 }
+
+test "with upkeep on, silent voices go tuned first, then with an old table, then untuned" {
+  var board = playing(3, [])
+  for index in [1, 2] {
+    board.request_tuning(index)
+    board.start_calibration()
+    board.finish_calibration(index)
+    board.warm_to(5)
+  }
+
+  board.set_step(5)
+  expect board.needs() == [true, true, false]
+  expect [60, 62, 64].map(note => board.press(note, ann)?.voice) == [2, 1, 0]
+}
+
+test "the spared voice is the fading one whose key came up first, of those that need tuning" {
+  var board = playing(4, [60])
+  board.request_tuning(1)
+  board.start_calibration()
+  board.finish_calibration(1)
+  for note in [62, 64, 65] { _ = board.press(note, ann) }
+  expect board.notes() == [60, 65, 62, 64]
+
+  // Only 65 is on a tuned voice. The pedal makes the fades begin together.
+  board.press_pedal(ann)
+  for note in [65, 64, 60, 62] { _ = board.release(note) }
+  board.lift_pedal()
+  board.set_step(10)
+  expect [70, 71, 72, 73].map(note => board.press(note, ann)?.stolen) == [65, 60, 62, 64]
+}
+
+test "a note that's still sounding keeps its voice, even a spared one" {
+  var board = playing(2, [60])
+  _ = board.release(60)
+  board.set_step(10)
+  expect board.press(60, ann) == Assignment { voice: 0, stolen: none }
+}
+
+test "with upkeep on, a silent voice with failures goes after the spared one, and before a sustained one" {
+  var board = playing(3, [60, 62])
+  board.fail_calibrations(2, 1)
+  _ = board.release(60)
+  board.press_pedal(ann)
+  _ = board.release(62)
+  board.set_step(10)
+  expect [70, 71, 72].map(note => board.press(note, ann)?.voice) == [0, 2, 1]
+}

@@ -181,6 +181,23 @@ test "the sessions reach each way that a tuned voice's next calibration can end"
   for failure in Failure.all { expect endings.has(:failed(failure)) }
 }
 
+test "upkeep tunes all eight voices, with no interruption, under a note every 60 ms" (seed: Int) {
+  var simulator = Simulator(Design { voices: 8, seed: each(1, seed), release: 500ms, warm_up: 5m })
+  player = Caller { id: 1 }
+  for ms in 0..22_000 by 4 {
+    simulator.advance(1ms * ms)
+    note = Note(48 + 5 * (ms / 60) % 24)
+    if ms % 60 == 0 { _ = run(edit simulator, player, :press(note)) }
+    if ms % 60 == 48 { _ = run(edit simulator, player, :release(note)) }
+    if ms == 2000 { _ = run(edit simulator, player, :set_upkeep(10)) }
+    expect simulator.board.voices.all(voice => voice.outcome is :untried | :tuned)
+  }
+
+  for voice in Status.of(simulator).voices {
+    expect voice.outcome is :tuned and not voice.needs_tuning
+  }
+}
+
 test "any frame is either malformed or answered, and a refusal changes nothing" (fields: [u8; 2]) {
   before = Simulator(Design { voices: 2, seed: 1, release: 1s, warm_up: 1m })
   for kind in 0..13 {

@@ -632,6 +632,42 @@ test "a request that races with changes of step is never lost" {
   })
 }
 
+// Returns the voice that the note gets, and the note that it cuts off.
+fn press(note: u8) -> (u8, u8) {
+  pressed = ask("a", [0x02, note])
+  (pressed[2], pressed[3])
+}
+
+test "with upkeep on, notes take the tuned voice, the untuned, the fading, and then the spared" {
+  with_options("--voices 4 --release 1h", () => {
+    _ = ask("a", [0x08, 0, 1])
+    _ = ask("a", [0x0A, 10])
+    while states()[2] is not :calibrating {}
+    expect tuning_of(0) == (:silent, 1, 3, 1) and tuning_of(1) == (:silent, 0, 1, 0)
+
+    expect press(60) == (1, 0xFF) and press(62) == (3, 0xFF)
+    _ = ask("a", [0x03, 60])
+    expect press(64) == (1, 60) and states()[2] == :calibrating
+    expect press(65) == (2, 0xFF) and press(67) == (0, 0xFF) and press(69) == (3, 62)
+  })
+}
+
+test "upkeep spares the first fading note's voice, but not at the cost of a sustained note" {
+  with_options("--voices 2 --release 1h", () => {
+    for note in [u8(60), 62] {
+      _ = press(note)
+      _ = ask("a", [0x03, note])
+    }
+
+    step: u8 = each(10, 0)
+    _ = ask("a", [0x0A, step])
+    expect press(64) == if step == 0 { (0, 60) } else { (1, 62) }
+    _ = ask("a", [0x04, 1])
+    _ = ask("a", [0x03, 64])
+    expect press(65) == if step == 0 { (1, 62) } else { (0, 60) }
+  })
+}
+
 test "frames are answered in order, however they're split" {
   with_board(1, () => {
     status = frame(ask("a", [0x01]))

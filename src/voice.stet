@@ -44,6 +44,8 @@ pub fn Voice.is_sounding(self) -> Bool { @note() is not none }
 
 pub fn Voice.is_holding(self, note: Note) -> Bool { @activity is :held(held, _) and held == note }
 
+pub fn Voice.is_fading(self) -> Bool { @activity is :fading(_, _) }
+
 pub fn Voice.is_calibrating(self) -> Bool { @activity is :calibrating(_) }
 
 pub fn Voice.is_retired(self) -> Bool { @activity is :retired }
@@ -71,6 +73,10 @@ pub fn Voice.is_ready_to_tune(self, upkeep: Upkeep) -> Bool {
   @activity is :silent and @needs_tuning(upkeep)
 }
 
+pub fn Voice.is_fading_to_tune(self, upkeep: Upkeep) -> Bool {
+  @is_fading() and @needs_tuning(upkeep)
+}
+
 // Ranks the harm done by playing `note` on this voice. A new note goes where it's least.
 pub fn Voice.cost_to_take(self, note: Note) -> Int {
   if @note() == note { return 0 }
@@ -81,5 +87,21 @@ pub fn Voice.cost_to_take(self, note: Note) -> Int {
     :sustained(_) => 4
     :held(_, _) => 5
     :retired => 6
+  }
+}
+
+// The same, with upkeep on, which keeps notes away from voices that are out of tune or being tuned.
+pub fn Voice.cost_with_upkeep(self, note: Note, upkeep: Upkeep, is_spared: Bool) -> Int {
+  if @note() == note { return 0 }
+  match @activity {
+    :silent if @failures > 0 => 6
+    :silent if not @needs_tuning(upkeep) => 1
+    :silent if @tuned_warmth is not none => 2
+    :silent => 3
+    :fading(_, _) if not is_spared => 4
+    :fading(_, _) | :calibrating(_) => 5
+    :sustained(_) => 7
+    :held(_, _) => 8
+    :retired => 9
   }
 }
