@@ -1,12 +1,14 @@
 // Plays long random sessions, and compares the notes that sound with a model of the keyboard. They
 // also check what becomes of each voice's table.
 import random
+import ./board { VoiceCount }
 import ./calibration { Failure }
 import ./correction { CorrectionTable }
 import ./oscillator { Condition }
 import ./pitch { Note }
 import ./simulator { Design }
 import ./status { VoiceState }
+import ./upkeep { Percent }
 import ./voice { Outcome, Voice }
 
 // The model knows nothing of voices or tuning, since neither should change what a player hears.
@@ -179,6 +181,153 @@ test "the sessions reach each way that a tuned voice's next calibration can end"
   endings = List.filled_by(100, seed => play_tuning_session(seed)).join([])
   expect endings.has(:tuned) and endings.has(:interrupted)
   for failure in Failure.all { expect endings.has(:failed(failure)) }
+}
+
+// A model of upkeep, written from PROTOCOL.md. It sees each calibration begin and end, and works
+// out which voices need tuning, which of them is next, and which voice a note takes.
+data Tuning { is_asked_for: Bool = false, began_at: Int? = none, tuned_at: Int? = none }
+
+type Technician {
+  tunings: List<Tuning>,
+  silent: List<Int>,  // the silent voices, from the one that has been so longest
+  step: Int = 0,
+  warmth: Int = 0,
+}
+
+fn Technician.needs_tuning(self, index: Int, voices: [Voice]) -> Bool {
+  tuning = @tunings[index]
+  is_recent = tuning.tuned_at is some(warmth) and @warmth < warmth + @step
+  not voices[index].is_retired() and (tuning.is_asked_for or (@step != 0 and not is_recent))
+}
+
+// Follows one event or request, and checks the board afterward.
+fn Technician.follow(edit self, before: [Voice], simulator: Simulator) {
+  voices = simulator.board.voices
+  @warmth = (simulator.warmth() * 100.0).round().to_int() else panic("it's a fraction")
+  for index, was in before {
+    if was.is_sounding() and not voices[index].is_sounding() { @silent.push(index) }
+  }
+
+  if before.find_where(was => was.is_calibrating()) is some(index) {
+    if voices[index].since != before[index].since {
+      @silent.push(index)
+      if voices[index].outcome is :tuned {
+        @tunings[index] = Tuning { tuned_at: @tunings[index].began_at }
+      }
+    }
+  }
+
+  @silent.retain(index => not voices[index].is_sounding() and not voices[index].is_retired())
+  next = @silent.first_where(index => @needs_tuning(index, voices))
+  if voices.find_where(voice => voice.is_calibrating()) is some(index) {
+    expect @needs_tuning(index, voices)
+    if voices[index].since != before[index].since {
+      expect next == index
+      @tunings[index].began_at = @warmth
+    }
+  } else {
+    expect next is none or simulator.board.wait_end() is not none
+  }
+
+  @silent.retain(index => voices[index].activity is :silent)
+  for index, shown in Status.of(simulator).voices {
+    expect shown.needs_tuning == @needs_tuning(index, voices)
+    expect voices[index].tuned_warmth == @tunings[index].tuned_at
+  }
+}
+
+// The voices whose notes are in `state`, from the one whose key moved longest ago.
+fn Keyboard.voices_in(self, state: VoiceState, voices: [Voice]) -> List<Int> {
+  @sounds
+    .filter(sound => sound.state == state)
+    .filter_map(sound => voices.find_where(voice => voice.note() == sound.note))
+}
+
+fn Technician.voice_for(self, note: Note, keyboard: Keyboard, voices: [Voice]) -> Int? {
+  if voices.find_where(voice => voice.note() == note) is some(own) { return own }
+  fading = keyboard.voices_in(:fading, voices)
+  last_resorts = keyboard.voices_in(:sustained, voices) + keyboard.voices_in(:held, voices)
+  calibrating = voices.find_where(voice => voice.is_calibrating())
+  if @step == 0 {
+    return @silent.first() else calibrating else (fading + last_resorts).first()
+  }
+
+  spared = calibrating else fading.first_where(index => @needs_tuning(index, voices))
+  faultless = @silent.filter(index => voices[index].failures == 0)
+  faultless.first_where(index => not @needs_tuning(index, voices))
+    else faultless.first_where(index => @tunings[index].tuned_at is not none)
+    else faultless.first()
+    else fading.first_where(index => spared != index)
+    else spared
+    else (@silent + last_resorts).first()
+}
+
+fn Technician.send(
+  edit self,
+  request: Request,
+  edit simulator: Simulator,
+  edit keyboard: Keyboard,
+) {
+  before = copy simulator.board.voices
+  reply = run(edit simulator, Caller { id: 1 }, request)
+  match request {
+    :press(note) => {
+      taken = @voice_for(note, keyboard, before) else {
+        expect reply is :refused(:no_voice_left)
+        return
+      }
+
+      expect reply is :pressed(_, given, _) and given.voice == taken
+      keyboard.sounds.retain(sound => before[taken].note() != sound.note)
+      _ = keyboard.press(note, 1, before.size)
+    }
+    :release(note) => keyboard.release(note)
+    :set_pedal(is_down) => keyboard.set_pedal(if is_down { 1 } else { none })
+    :set_upkeep(step) => @step = step
+    :tune_all => {
+      for edit tuning in @tunings { tuning.is_asked_for = true }
+    }
+    :tune_voice(index) if index < before.size => @tunings[index].is_asked_for = true
+    else => {}
+  }
+
+  @follow(before, simulator)
+  if reply is :tuning(waiting) {
+    expect waiting == Status.of(simulator).voices.count(voice => voice.needs_tuning)
+  }
+}
+
+test "in random sessions, upkeep tunes and assigns voices as its model does" (seed: Int) {
+  var rng = random.new(seed), keyboard = Keyboard {}
+  voices = VoiceCount(1 + rng.below(5))
+  var simulator = Simulator(Design { voices, seed, release: 1s, warm_up: each(3s, 15s, 1m) })
+  var model = Technician {
+    tunings: List.filled(voices, Tuning {}),
+    silent: List.filled_by(voices, index => Int(index)),
+  }
+
+  steps: [Percent; 6] = [0, 1, 2, 5, 20, 100]
+  for _ in 0..300 {
+    if rng.chance(0.8) {
+      request = if rng.chance(0.1) {
+        :set_upkeep(steps[rng.below(6)])
+      } else {
+        random_request(edit rng)
+      }
+
+      model.send(request, edit simulator, edit keyboard)
+      continue
+    }
+
+    time = 100ms * rng.below(20)
+    until = simulator.board.uptime + time
+    keyboard.wait(time)
+    while simulator.board.uptime < until {
+      before = copy simulator.board.voices
+      simulator.advance(min(until, simulator.next_event() else until))
+      model.follow(before, simulator)
+    }
+  }
 }
 
 test "upkeep tunes all eight voices, with no interruption, under a note every 60 ms" (seed: Int) {

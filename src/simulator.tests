@@ -151,6 +151,8 @@ test "time has the same effect in one step as in many" (steps: List<u8>) {
   _ = stepped.play(60)
   for index in 0..3 { stepped.tune(index) }
   stepped.operate((edit board) => board.leave(ann))
+  upkeep_step = Percent(each(0, 1))
+  stepped.operate((edit board) => board.set_step(upkeep_step))
 
   var jumped = copy stepped
   for step in steps { stepped.wait(7ms * step) }
@@ -229,6 +231,30 @@ test "at any warm-up, a healthy voice doesn't fail its calibration, and finishes
   simulator.set_condition(0, :healthy)
   simulator.tune(0)
   simulator.check_tunes_well()
+}
+
+// A voice is at its worst just before each event, since one of those makes it stale.
+test "with upkeep on, a voice that doesn't need tuning is within 3 cents and 0.4 for each step" (
+  seed: Int,
+  step: Percent,
+  length: u8,
+) {
+  warm_up = each(200ms * (1 + Int(length)), 15s, 5m)
+  var simulator = Simulator(Design { voices: 1, seed, release: 1s, warm_up })
+  chosen = Percent(each(1, max(step, 1)))
+  simulator.operate((edit board) => board.set_step(chosen))
+  loop {
+    due = simulator.next_event()
+    simulator.advance((due else 24h) - 1us)
+    if not simulator.board.voices[0].needs_tuning(simulator.board.upkeep) {
+      expect simulator.worst_error() <= 300 + 40 * chosen
+    }
+
+    simulator.advance(due else break)
+  }
+
+  expect not simulator.board.voices[0].needs_tuning(simulator.board.upkeep)
+  expect simulator.board.voices[0].outcome is :tuned
 }
 
 test "a request during the wait only marks its voice, whose calibration starts as the wait ends" (
