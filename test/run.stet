@@ -75,6 +75,25 @@ fn check_pipelining(port: net.Port) {
   }
 }
 
+// Only voice 63 has been tuned so far. Upkeep has to prefer it, and then tune another by itself.
+fn check_upkeep(port: net.Port) {
+  socket = net.connect("127.0.0.1", port)
+  var editor = listener.wrap_outgoing(socket.id(), 30s)
+  before = ask(edit editor, [0x0A, 100])
+  if before[..2] != [0x8A, 100] or before.size != 4 + voice_count {
+    panic("upkeep wasn't accepted")
+  }
+
+  if ask(edit editor, [0x02, 60])[2] != 63 { panic("a note didn't get the one tuned voice") }
+  _ = ask(edit editor, [0x03, 60])
+  check_pipelining(port)
+  _ = ask(edit editor, [0x09])
+  loop {
+    status = receive(edit editor)
+    if status[4..].chunks(record_size).filter(record => record[6] == 0).size >= 2 { return }
+  }
+}
+
 // Callers keep coming until the server, which has only `max_files` descriptors, turns one away.
 fn check_full(port: net.Port) {
   first = net.connect("127.0.0.1", port)
@@ -132,6 +151,7 @@ fn main() {
     check_crowd(port)
     check_pipelining(port)
     check_nothing_hangs(port)
+    check_upkeep(port)
   })
 
   if Process.system() is :windows { return }  // It has no ulimit.
