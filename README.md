@@ -54,6 +54,22 @@ play(60)
 A new note takes a silent voice if there is one. Failing that, it interrupts a calibration, and
 after that it cuts off a fading note, then one that the pedal sustains, and last a held one.
 
+## Keeping it in tune
+
+A table goes out of date as the board warms up. With *upkeep* on, the board tunes each voice that
+has never been tuned, and tunes it again whenever the warmth has risen by the *step* that you give:
+
+```python
+ask(0x0A, 10)  # SET_UPKEEP: tune again after each 10 points of warmth. 0 turns it off.
+```
+
+A healthy voice that doesn't show "needs tuning" is then within three cents, plus 0.4 of a cent
+times the step. Notes go to tuned voices first, and one voice is spared so that tuning goes on while
+you play, even if that cuts off a fading note. [PROTOCOL.md](PROTOCOL.md#upkeep) has the order.
+
+A voice is only tuned while it's silent. One that never falls silent, as when one note is held or
+keeps repeating, stays stale, and shows that it needs tuning.
+
 ## What's proved
 
 These hold of the firmware in src/board.stet and src/calibration.stet, whatever it's asked and
@@ -68,21 +84,31 @@ whatever the counter reads.
   control number that the new table holds for it. It finishes or fails within 192 readings. That a
   healthy voice's does finish, and that the notes between the points are in tune, is only tested.
 - A note never plays on two voices.
-- A press gets a voice unless they're all retired. It cuts off no note while a working voice is
-  silent, and no held note while there's a released one. It reports just the note that it cut off.
+- A press gets a voice unless they're all retired. It cuts off no held or sustained note while a
+  voice is silent, calibrating or fading, and no held note while there's a released one. It cuts off
+  no note at all while a working voice has none, unless upkeep is on and that voice is being
+  calibrated or has failures. It reports just the note that it cut off.
+- With upkeep on, a new note takes a silent voice with no failures that doesn't need tuning, if
+  there is one. It doesn't take the spared voice while another is fading, or is silent with no
+  failures. The rest of the order, and keeping track of which key came up first, are only tested.
 - A released note isn't left held, nothing is sustained while the pedal is up, and a caller that the
   board is told has left holds no key or pedal. Noticing that it has left is only tested.
-- One voice is calibrated at a time, and only on a request, which stands until it's tuned or
-  retired.
+- One voice is calibrated at a time, and only while it's stale or a request for it stands. A request
+  stands until the voice is tuned or retired, whatever happens to the step.
+- A new step interrupts a calibration exactly when its voice no longer needs tuning.
+- A voice's tuned warmth is the warmth at which its last successful calibration began.
 - During the wait, no voice is calibrated or retired, and each keeps its untuned table, with no
   failures and no last calibration.
 - A voice is retired when three calibrations have failed since one last succeeded, and at no other
   time. It then stays retired.
 
-These hold of the firmware as it's wired up, in src/simulator.stet and src/commands.stet.
+These hold of the firmware as it's wired up, in src/simulator.stet, src/commands.stet and
+src/status.stet.
 
 - The wait lasts just as long as "Running it" says. From then on, the counter is never idle while a
   silent voice needs tuning. That the server wakes for the end of the wait is only tested.
+- The status shows that a voice needs tuning exactly when it's stale or a request for it stands, and
+  gives the warmth that staleness goes by. That this warmth rises on time is only tested.
 - A reading only reaches the calibration that it was taken for. That the counter reads the right
   oscillator, and reads it well, is only tested.
 - No calibration goes on after its oscillator is broken or repaired. That the next one sees the new
@@ -92,9 +118,10 @@ These hold of the firmware as it's wired up, in src/simulator.stet and src/comma
 - The only requests that end a held note are its own RELEASE, and a PRESS that reports cutting it
   off and found no silent or released voice.
 - PRESS holds the note on the voice that its reply names, RELEASE leaves it unheld, SET_PEDAL alone
-  moves the pedal, and a request for tuning marks just the working voices that it names. Only the
-  first three change which notes sound, and no request by itself changes a table or retires a voice.
-  These proofs begin at a decoded request and end at a reply that's yet to be encoded.
+  moves the pedal, SET_UPKEEP alone sets the step, and a request for tuning marks just the working
+  voices that it names. Only the first three change which notes sound, and no request by itself
+  changes a table or retires a voice. These proofs begin at a decoded request and end at a reply
+  that's yet to be encoded.
 
 In src/talk.stet, no caller joins the board until the system has been asked to drop its connection
 190 s after it misses a frame.
@@ -107,7 +134,10 @@ In src/talk.stet, no caller joins the board until the system has been asked to d
   repaired at any time before it's retired gets tuned.
 - In random sessions of notes, tuning and faults, only a success changes a table, only a broken
   voice fails a calibration, and only a healthy one finishes, within three cents.
-- The order in which notes are cut off, against a model of the keyboard.
+- The order in which notes are cut off, against a model of the keyboard. With upkeep, which voice
+  each note takes, which is tuned next and what TUNING counts, against a model of that.
+- With upkeep on, a healthy voice that doesn't need tuning is within three cents, plus 0.4 of a cent
+  times the step. Under a note every 60 ms, eight voices are all tuned within 20 s.
 - The oscillators, the counter and the options, and that each of 64 voices reports its own pitch
   error and table.
 - A caller's notes and pedal are let go when it hangs up, is reset, sends a malformed frame, takes
