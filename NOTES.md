@@ -2,7 +2,11 @@
 
 ## Open questions
 
-None.
+- What should AUDITION do if its note is sounding on another voice? The ticket doesn't say, and
+  rule 3 forbids playing it on both. If the note is held or sustained there, the audition gets
+  REFUSED 4, since rules 4 and 11 forbid cutting it off. If it's only fading there, that voice falls
+  silent at once and the audition goes ahead, so that one test note can be tried on each voice in
+  turn. Should a held or sustained note move too? Or should a fading one be refused as well?
 
 ## Rules that must always hold
 
@@ -21,6 +25,8 @@ None.
    show it plays every note within three cents, plus 0.4 of a cent times the step.
 10. No voice is calibrated unless it's stale or a caller asked.
 11. A held or sustained note is never cut off while a voice is silent, calibrating or fading.
+12. An auditioned note is released, sustained and let go just as a pressed one is.
+13. A refused audition changes nothing.
 
 ## Other rules
 
@@ -29,8 +35,10 @@ None.
 - Three failed calibrations in a row retire a voice, until the server restarts.
 - A note that only the pedal sustains counts as released when voices run out. It's still sounding,
   so its voice isn't calibrated.
-- A note that's still sounding keeps its voice when it's pressed again. Presses aren't counted, so
-  one release ends it.
+- A note that's still sounding keeps its voice at another PRESS. Presses and auditions aren't
+  counted, so one release ends it.
+- A voice isn't busy for its own note: auditioning that there presses it again, for the new caller.
+- An audition of a missing or retired voice gets REFUSED 2 or 3, even if its note is held elsewhere.
 - Among silent voices that rank the same, a note takes the one that has been silent longest. Among
   fading, sustained or held notes that do, it cuts off the one whose key moved longest ago.
 - A note that loses its voice doesn't come back when another is free, and releasing it does nothing.
