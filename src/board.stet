@@ -45,8 +45,9 @@ pub type Board {
     }
   }
 
-  // Nor is it silenced first: a voice only stops sounding when its fade has run out.
-  claim every method {
+  // Nor is it silenced first: a voice only stops sounding when its fade has run out, or when an
+  // audition moves its fading note to another voice, as that method's claims say.
+  claim every method except [audition] {
     every i, was in old @voices {
       if was.is_sounding() and not @voices[i].is_sounding() {
         was.activity is :fading(_, ends) and ends <= @uptime
@@ -54,16 +55,16 @@ pub type Board {
     }
   }
 
-  // Only keys and departures can end a held note. Those three methods say which notes they end.
-  claim every method except [press, release, leave] {
+  // Only keys and departures can change a held note. Those methods say which notes they change.
+  claim every method except [press, audition, release, leave] {
     every i, was in old @voices {
       if was.activity is :held(_, _) { @voices[i].activity == was.activity }
     }
   }
 
-  // Unless a press takes its voice, a sustained note goes on for as long as the pedal is down, and
-  // then fades.
-  claim every method except [press] {
+  // Unless a press takes its voice or an audition holds it again, a sustained note goes on for as
+  // long as the pedal is down, and then fades.
+  claim every method except [press, audition] {
     every i, was in old @voices {
       if was.activity is :sustained(note) {
         is_let_go(@voices[i].activity, note, @pedal_holder, @uptime + @release_time)
@@ -80,8 +81,8 @@ pub type Board {
     }
   }
 
-  // Only a press can start a note, or change one that's fading.
-  claim every method except [press] {
+  // Only a press or an audition can start a note, or change one that's fading.
+  claim every method except [press, audition] {
     every i, was in old @voices {
       if @voices[i].is_sounding() and was.activity is not :held(_, _) | :sustained(_) {
         @voices[i].activity == was.activity
@@ -265,10 +266,7 @@ pub fn Board.press(edit self, note: Note, caller: Caller) -> Assignment? {
   index = try @cheapest_voice(note)
   if @voices[index].is_retired() { return none }
 
-  previous = @voices[index].note()
-  if @voices[index].is_calibrating() { @voices[index].outcome = :interrupted }
-  begin(edit @voices[index], :held(note, caller), edit @changes)
-  Assignment { voice: index, stolen: if previous == note { none } else { previous } }
+  Assignment { voice: index, stolen: hold(edit @voices[index], note, caller, edit @changes) }
 }
 
 fn Board.cheapest_voice(self, note: Note) -> Int? {
@@ -290,6 +288,46 @@ fn Board.spared_voice(self) -> Int? {
   if @voices.find_where(voice => voice.is_calibrating()) is some(index) { return index }
   index = try @voices.find_min_by(voice => (not voice.is_fading_to_tune(@upkeep), voice.since))
   if @voices[index].is_fading_to_tune(@upkeep) { index } else { none }
+}
+
+// Presses the note on a voice of the caller's choice.
+pub fn Board.audition(edit self, note: Note, index: Size, caller: Caller) -> Assignment? {
+  require index < @voices.size and not @voices[index].is_retired()
+  claim (result is none) == is_busy(old @voices, note, index)
+  claim if result is none { identical(self, old self) }
+
+  // The note is held on that voice, and the one that's reported as cut off is the one that was.
+  claim if result is some(given) {
+    was = (old @voices)[index]
+    given.voice == index
+      and given.stolen == (if was.note() == note { none } else { was.note() })
+      and @voices[index].activity == :held(note, caller)
+      and @voices[index].outcome == if was.is_calibrating() { :interrupted } else { was.outcome }
+  }
+
+  // No other voice is touched, except that one where this note was fading falls silent.
+  claim every i, was in old @voices {
+    if i != index and not identical(@voices[i], was) {
+      was.is_fading() and was.note() == note and @voices[i].activity is :silent
+    }
+  }
+
+  // No held or sustained note is ever cut off, or moved.
+  claim every i, was in old @voices {
+    if was.activity is :held(_, _) | :sustained(_) { @voices[i].note() == was.note() }
+  }
+
+  if @voices[index].note() != note {
+    if @voices[index].is_held_or_sustained() { return none }
+
+    // A note never plays on two voices.
+    if @voices.find_where(voice => voice.note() == note) is some(other) {
+      if @voices[other].is_held_or_sustained() { return none }
+      begin(edit @voices[other], :silent, edit @changes)
+    }
+  }
+
+  Assignment { voice: index, stolen: hold(edit @voices[index], note, caller, edit @changes) }
 }
 
 // Returns the voice that was holding the note, if one was.
@@ -598,6 +636,14 @@ spec fn is_next_to_tune(voices: [Voice], index: Int, upkeep: Upkeep) -> Bool {
     }
 }
 
+// A key or the pedal is keeping another note on this voice, or this note on another voice.
+pub spec fn is_busy(voices: [Voice], note: Note, index: Int) -> Bool {
+  any i, voice in voices {
+    voice.activity is :held(_, _) | :sustained(_)
+      and if i == index { voice.note() != note } else { voice.note() == note }
+  }
+}
+
 // What becomes of a note whose key is up.
 spec fn is_let_go(activity: Activity, note: Note, pedal: Caller?, fade_end: Duration) -> Bool {
   activity == if pedal is none { :fading(note, fade_end) } else { :sustained(note) }
@@ -610,6 +656,14 @@ pub spec fn keeps_playing(before: [Voice], after: [Voice]) -> Bool {
       after[i].activity == was.activity and after[i].corrections == was.corrections
     }
   }
+}
+
+// Returns the other note that this cuts off.
+fn hold(edit voice: Voice, note: Note, caller: Caller, edit changes: Int) -> Note? {
+  previous = voice.note()
+  if voice.is_calibrating() { voice.outcome = :interrupted }
+  begin(edit voice, :held(note, caller), edit changes)
+  if previous == note { none } else { previous }
 }
 
 fn begin(edit voice: Voice, take activity: Activity, edit changes: Int) {

@@ -298,3 +298,44 @@ test "with upkeep on, a silent voice with failures goes after the spared one, an
   board.set_step(10)
   expect [70, 71, 72].map(note => board.press(note, ann)?.voice) == [0, 2, 1]
 }
+
+test "an audition of a voice's own note presses it again, for the new caller" {
+  var board = playing(2, [60])
+  if each(true, false) { board.press_pedal(ann) }
+  if each(true, false) { _ = board.release(60) }
+  expect board.audition(60, 0, bob) == Assignment { voice: 0, stolen: none }
+  board.leave(ann)
+  expect board.voices[0].activity == :held(60, bob)
+}
+
+test "an audition neither cuts off a held or sustained note, nor plays it on a second voice" {
+  var board = playing(2, [60])
+  board.tune_all()
+  board.press_pedal(ann)
+  if each(true, false) { _ = board.release(60) }
+  before = copy board
+  expect board.audition(62, 0, ann) is none
+  expect board.audition(60, 1, ann) is none
+  expect board == before and board.calibrating() == 1
+}
+
+test "an audition moves its note from the voice where it's fading, which is then the last silent" {
+  var board = playing(3, [60, 62])
+  board.leave(ann)
+  expect board.audition(60, 1, bob) == Assignment { voice: 1, stolen: 62 }
+  expect board.notes() == [none, 60, none] and board.next_fade_end() is none
+  expect board.press(64, bob)?.voice == 2
+}
+
+test "an audition takes the spared voice, whether it's fading or being calibrated" {
+  var board = playing(3, [60])
+  _ = board.release(60)
+  board.set_step(10)
+  expect board.audition(62, 0, ann) == Assignment { voice: 0, stolen: 60 }
+
+  board.start_calibration()
+  board.almost_calibrate(1)
+  expect board.audition(64, 1, ann) == Assignment { voice: 1, stolen: none }
+  expect board.voices[1].outcome is :interrupted and board.voices[1].failures == 0
+  expect board.voices[1].corrections == CorrectionTable.untuned()
+}
