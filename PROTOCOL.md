@@ -24,10 +24,24 @@ Every request gets one reply, in order. You can send more requests without waiti
 | 09 | WATCH | | WATCHING |
 | 0A | SET_UPKEEP | step: 0 off, 1 to 100 on | UPKEEP |
 | 0B | GET_UPKEEP | | UPKEEP |
+| 0C | AUDITION | note, voice | PRESSED, or REFUSED 2, 3 or 4 |
 
 SET_CONDITION breaks or repairs a simulated oscillator, so that you can see how your editor copes.
 The board only finds out when it next calibrates that voice. If it's doing so already, a change of
 condition interrupts that calibration. A repair doesn't undo earlier failures, or a retirement.
+
+AUDITION presses a note on the voice that you choose. For example, the frame `00 03 0C 3C 05` plays
+middle C on voice 5, and gets `00 08 82 3C 05 FF` and a pitch error. From then on it's an ordinary
+held note of yours, so `00 02 03 3C` releases it. It works the same with upkeep on or off, and
+whether or not the voice is spared, needs tuning or has failures.
+
+- If the voice is being calibrated, that's interrupted.
+- If another note is fading on it, that's cut off, even while other voices are silent, and PRESSED
+  names it.
+- If another note is held or sustained on it, the reply is REFUSED 4.
+- A note never plays on two voices. So if this note is held or sustained on another voice, the reply
+  is REFUSED 4 too. If it's fading on another, that voice falls silent at once, which PRESSED doesn't
+  report.
 
 ## Replies
 
@@ -43,7 +57,7 @@ condition interrupts that calibration. A repair doesn't undo earlier failures, o
 | 89 | WATCHING | |
 | 8A | UPKEEP | step, warmth, the number of voices, and each voice's tuned warmth |
 | C1 | CHANGED | the same as STATUS |
-| FE | REFUSED | 1 every voice is retired, 2 no such voice, 3 that voice is retired. A refused request changes nothing |
+| FE | REFUSED | 1 every voice is retired, 2 no such voice, 3 that voice is retired, 4 busy. A refused request changes nothing |
 | FF | GOODBYE | 1 malformed request, 2 server full, 3 shutting down, 4 frame took over 10 s |
 
 A note's control number is interpolated from its voice's table. A perfect oscillator would need
@@ -95,8 +109,8 @@ isn't retired is *stale* if it has no tuned warmth, or if the warmth is at least
 - A voice that never falls silent, as when one note is held or keeps repeating, stays stale.
 
 With upkeep on, the board also *spares* one voice: the one being calibrated or, if there's none, the
-one whose key came up first among fading voices that need tuning. A note that's still sounding keeps
-its voice, even a spared one. Any other takes the first of these:
+one whose key came up first among fading voices that need tuning. At a PRESS, a note that's still
+sounding keeps its voice, even a spared one. Any other takes the first of these:
 
 1. A silent voice with no failures. First come those that don't need tuning, then those with a tuned
    warmth, and then the rest.

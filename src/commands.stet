@@ -1,5 +1,6 @@
 // Carries out each request. Nothing here waits.
-import ./board { Board, keeps_playing }
+import ./board { Board, is_busy, keeps_playing }
+import ./pitch { Note }
 import ./protocol { Reply, Request }
 import ./simulator { Simulator }
 import ./status { Status }
@@ -14,7 +15,7 @@ pub fn run(edit simulator: Simulator, caller: Caller, request: Request) -> Reply
   }
 
   // Only the keys and the pedal affect what can be heard.
-  claim if request is not :press(_) | :release(_) | :set_pedal(_) {
+  claim if request is not :press(_) | :audition(_, _) | :release(_) | :set_pedal(_) {
     keeps_playing((old simulator.board).voices, simulator.board.voices)
   }
 
@@ -55,6 +56,28 @@ pub fn run(edit simulator: Simulator, caller: Caller, request: Request) -> Reply
         and given.voice < simulator.board.voices.size
         and simulator.board.voices[given.voice].activity == :held(note, caller)
     }
+  }
+
+  // An audition holds its note in the same way, on the voice that was asked for, or says why not.
+  claim if request is :audition(note, index) {
+    before = (old simulator.board).voices
+    if index >= before.size {
+      result is :refused(:no_such_voice)
+    } else if before[index].is_retired() {
+      result is :refused(:voice_retired)
+    } else if is_busy(before, note, index) {
+      result is :refused(:busy)
+    } else {
+      result is :pressed(played, given, _)
+        and played == note
+        and given.voice == index
+        and given.stolen == (if before[index].note() == note { none } else { before[index].note() })
+        and simulator.board.voices[index].activity == :held(note, caller)
+    }
+  }
+
+  claim if request is :audition(_, _) and result is :refused(_) {
+    identical(simulator, old simulator)
   }
 
   claim if request is :release(note) {
@@ -105,7 +128,16 @@ pub fn run(edit simulator: Simulator, caller: Caller, request: Request) -> Reply
       upkeep_reply(simulator.board)
     }
     :get_upkeep => upkeep_reply(simulator.board)
+    :audition(note, index) => audition(edit simulator, note, index, caller)
   }
+}
+
+fn audition(edit simulator: Simulator, note: Note, index: Size, caller: Caller) -> Reply {
+  if index >= simulator.board.voices.size { return :refused(:no_such_voice) }
+  if simulator.board.voices[index].is_retired() { return :refused(:voice_retired) }
+  given = simulator.operate((edit board) => board.audition(note, index, caller))
+    else return :refused(:busy)
+  :pressed(note, given, simulator.pitch_error(index))
 }
 
 fn tune_all(edit board: Board) -> Reply {

@@ -668,6 +668,125 @@ test "upkeep spares the first fading note's voice, but not at the cost of a sust
   })
 }
 
+// Each voice's state and note.
+fn sounds() -> List<(VoiceState, u8)> {
+  records(ask("observer", [0x01])).map(record => (VoiceState.all[record[0]], record[1]))
+}
+
+test "an audition holds its note on the voice that it names, until it's released" {
+  with_options("", () => {
+    expect ask("a", [0x0C, 60, 5])[..4] == [0x82, 60, 5, 0xFF]
+    for voice, sound in sounds() {
+      expect sound == if voice == 5 { (:held, 60) } else { (:silent, 0xFF) }
+    }
+
+    expect press(62) == (0, 0xFF)
+    released = Clock.monotonic()
+    expect ask("a", [0x03, 60]) == [0x83, 60, 5]
+    time = each(499ms, 501ms)
+    wait_until(released + time)
+    expect states()[5] == if time < 500ms { :fading } else { :silent }
+  })
+}
+
+test "an audition cuts off a fading note while other voices are silent, and names it" {
+  with_options("--voices 3 --release 1h", () => {
+    expect press(60) == (0, 0xFF)
+    _ = ask("a", [0x03, 60])
+    expect ask("a", [0x0C, 64, 0])[..4] == [0x82, 64, 0, 60]
+    expect states() == [:held, :silent, :silent]
+    _ = ask("a", [0x03, 64])
+    expect ask("a", [0x0C, 64, 0])[..4] == [0x82, 64, 0, 0xFF]
+    expect sounds()[0] == (:held, 64)
+  })
+}
+
+test "an audition of a busy or missing voice is refused, and a bad one is malformed" {
+  with_board(2, () => {
+    expect press(60) == (0, 0xFF)
+    expect ask("a", [0x0C, 62, 0]) == [0xFE, 4]
+    _ = ask("a", [0x04, 1])
+    _ = ask("a", [0x03, 60])
+    expect ask("a", [0x0C, 62, 0]) == [0xFE, 4]
+    expect sounds() == [(:sustained, 60), (:silent, 0xFF)]
+    expect ask("a", [0x0C, 62, 2]) == [0xFE, 2]
+    expect ask("a", [0x0C, 0x80, 1]) == [0xFF, 1]
+    expect ask("b", [0x0C, 62]) == [0xFF, 1]
+  })
+}
+
+test "an audition interrupts its voice's calibration, which is done again afterward" {
+  from_power_on("--voices 2", on => {
+    _ = ask("a", [0x06])
+    wait_until(on + 300ms)
+    expect ask("a", [0x0C, 60, 0])[..4] == [0x82, 60, 0, 0xFF]
+    expect sounds() == [(:held, 60), (:calibrating, 0xFF)]
+    expect tuning_of(0) == (:held, 1, 2, 0) and ask("a", [0x05, 0]) == untuned_table(0)
+    wait_until(on + 3s)
+    _ = ask("a", [0x03, 60])
+    wait_until(on + 6s)
+    for record in records(ask("a", [0x01])) { expect record[6..] == [0, 1, 0, 0] }
+    pressed = ask("a", [0x0C, 72, 0])
+    expect pressed[..4] == [0x82, 72, 0, 0xFF] and signed_at(pressed, 4).abs() <= 300
+  })
+}
+
+test "a voice with failures can be auditioned until it's retired" {
+  from_power_on("--voices 3", on => {
+    _ = ask("a", [0x08, 0, 1])
+    _ = ask("a", [0x0A, 10])
+    while states()[1] is not :calibrating {}
+    expect tuning_of(0) == (:silent, 1, 3, 1)
+    expect ask("a", [0x0C, 60, 0]) == [0x82, 60, 0, 0xFF, 0x80, 0, 0, 0]
+    expect states() == [:held, :calibrating, :silent]
+    _ = ask("a", [0x03, 60])
+    wait_until(on + 10s)
+    expect states()[0] == :retired
+    expect ask("a", [0x0C, 60, 0]) == [0xFE, 3]
+  })
+}
+
+test "a watcher sees an auditioned note held, sustained once its caller has gone, and then fading" {
+  with_options("--voices 4 --release 1h", () => {
+    _ = write_bytes("editor", frame([0x09]) + frame([0x04, 1]), 1s)
+    _ = ask("player", [0x0C, 69, 3])
+    expect changes("editor", 1s) == [[:silent, :silent, :silent, :held]]
+    close("player")
+    expect changes("editor", 1s) == [[:silent, :silent, :silent, :sustained]]
+    lifted = write_bytes("editor", frame([0x04, 0]), 1s).bytes()
+    expect lifted[..7] == frame([0x84, 0]) + [0, 44, 0xC1]
+    expect records(lifted[6..])[3][..2] == [2, 69]
+  })
+}
+
+test "one test note can go down the voices, once it's released, and reports each one's error" {
+  with_options("--voices 4 --warm-up 1ms", () => {
+    wait(1s)
+    for voice, error in play_each_voice(4) {
+      pressed = ask("a", [0x0C, 60, u8(voice)])
+      expect pressed[..4] == [0x82, 60, u8(voice), 0xFF] and signed_at(pressed, 4) == error
+      expect ask("a", [0x0C, 60, u8((voice + 1) % 4)]) == [0xFE, 4]
+      for other, state in states() {
+        expect state == if other == voice { :held } else { :silent }
+      }
+
+      _ = ask("a", [0x03, 60])
+    }
+  })
+}
+
+test "of two auditions that race for a voice or for a note, just one is played" {
+  with_board(2, () => {
+    requests: List<List<u8>> = [[0x0C, 60, 1], each([0x0C, 62, 1], [0x0C, 60, 0])]
+    replies = simulate(only: [], () => tasks.map_index(2, i => ask("caller-{i}", requests[i])))
+    loser = replies.find([0xFE, 4]) else panic("neither was refused")
+    [_, note, voice] = requests[1 - loser] else panic("it has three bytes")
+    expect replies[1 - loser][..4] == [0x82, note, voice, 0xFF]
+    close("caller-{loser}")
+    expect sounds()[voice] == (:held, note) and states()[1 - voice] == :silent
+  })
+}
+
 test "frames are answered in order, however they're split" {
   with_board(1, () => {
     status = frame(ask("a", [0x01]))
@@ -689,6 +808,8 @@ test "a malformed frame ends the connection, and what follows it is ignored" {
       [0, 1, 0x0A],
       [0, 2, 0x0A, 101],
       [0, 2, 0x0B, 0],
+      [0, 3, 0x0C, 128, 255],
+      [0, 4, 0x0C, 60, 0, 0],
       [255, 255],
     )
     reply = write_bytes("a", bad + frame([0x01]), 1s)

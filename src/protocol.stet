@@ -23,6 +23,7 @@ pub type Request =
   | watch
   | set_upkeep(step: Percent)
   | get_upkeep
+  | audition(note: Note, voice: Size)
 
 pub type Reply =
   | status(Status)
@@ -42,6 +43,7 @@ pub table Refusal | code: u8 {
   no_voice_left   | 1
   no_such_voice   | 2
   voice_retired   | 3
+  busy            | 4
 }
 
 pub table Goodbye | code: u8 {
@@ -78,6 +80,7 @@ fn parse_request(body: [u8]) -> Request? {
     [0x09] => :watch
     [0x0A, step] => :set_upkeep(try Percent.of(step))
     [0x0B] => :get_upkeep
+    [0x0C, note, voice] => :audition(try Note.of(note), voice)
     else => none
   }
 }
