@@ -30,6 +30,34 @@ fn Keyboard.press(edit self, note: Note, holder: Int, room: Int) -> Note? {
   @sounds.remove(oldest).note
 }
 
+// Follows an audition of the voice at `index`, and checks its reply.
+fn Keyboard.audition(
+  edit self,
+  note: Note,
+  index: Size,
+  holder: Int,
+  voices: [Voice],
+  reply: Reply,
+) {
+  if index >= voices.size {
+    expect reply is :refused(:no_such_voice)
+    return
+  }
+
+  occupant = voices[index].note()
+  lasting = @sounds.filter(sound => sound.state is not :fading).map(sound => sound.note)
+  if voices[index].is_retired() {
+    expect reply is :refused(:voice_retired)
+  } else if occupant != note and lasting.any(other => other == note or other == occupant) {
+    expect reply is :refused(:busy)
+  } else {
+    stolen = if occupant == note { none } else { occupant }
+    expect reply is :pressed(_, given, _) and given.voice == index and given.stolen == stolen
+    @sounds.retain(sound => sound.note != occupant)
+    _ = @press(note, holder, voices.size)
+  }
+}
+
 fn Keyboard.release(edit self, note: Note) {
   at = @sounds.find_where(sound => sound.note == note and sound.state is :held) else return
   sound = @sounds.remove(at)
@@ -63,12 +91,13 @@ fn Keyboard.wait(edit self, time: Duration) {
 fn random_request(edit rng: random.Rng) -> Request {
   note = Note(60 + rng.below(6))
   voice = Size(rng.below(5))
-  match rng.below(20) {
+  match rng.below(23) {
     0..=5 => :press(note)
     6..=13 => :release(note)
     14..=16 => :set_pedal(rng.chance(0.4))
     17 => :tune_all
     18 => :tune_voice(voice)
+    19..=21 => :audition(note, voice)
     else =>
       :set_condition(voice, if rng.chance(0.5) { :healthy } else { Condition.all[rng.below(4)] })
   }
@@ -90,13 +119,16 @@ fn take_random_step(edit simulator: Simulator, edit keyboard: Keyboard, edit rng
 
   room = voices.count(voice => voice.state is not :retired)
   request = random_request(edit rng)
+  before = copy simulator
   reply = run(edit simulator, caller, request)
+  if reply is :refused(_) { expect simulator == before }
   match request {
     :press(_) if room == 0 => expect reply is :refused(:no_voice_left)
     :press(note) => {
       stolen = keyboard.press(note, caller.id, room)
       expect reply is :pressed(_, given, _) and given.stolen == stolen
     }
+    :audition(note, index) => keyboard.audition(note, index, caller.id, before.board.voices, reply)
     :release(note) => keyboard.release(note)
     :set_pedal(is_down) => keyboard.set_pedal(if is_down { caller.id } else { none })
     else => {}
@@ -281,6 +313,7 @@ fn Technician.send(
       keyboard.sounds.retain(sound => before[taken].note() != sound.note)
       _ = keyboard.press(note, 1, before.size)
     }
+    :audition(note, index) => keyboard.audition(note, index, 1, before, reply)
     :release(note) => keyboard.release(note)
     :set_pedal(is_down) => keyboard.set_pedal(if is_down { 1 } else { none })
     :set_upkeep(step) => @step = step
@@ -349,7 +382,7 @@ test "upkeep tunes all eight voices, with no interruption, under a note every 60
 
 test "any frame is either malformed or answered, and a refusal changes nothing" (fields: [u8; 2]) {
   before = Simulator(Design { voices: 2, seed: 1, release: 1s, warm_up: 1m })
-  for kind in 0..13 {
+  for kind in 0..14 {
     for size in 1..=3 {
       parsed = protocol.parse_frame([0, u8(size), u8(kind), fields[0], fields[1]])
       expect parsed is not :incomplete
