@@ -94,6 +94,23 @@ fn check_upkeep(port: net.Port) {
   }
 }
 
+// Every note goes down all of the voices, leaving each while it's still fading there.
+fn check_auditions(port: net.Port) {
+  socket = net.connect("127.0.0.1", port)
+  var editor = listener.wrap_outgoing(socket.id(), 30s)
+  for note in 0..128 {
+    for voice in 0..voice_count {
+      if ask(edit editor, [0x0C, u8(note), u8(voice)])[..2] != [0x82, u8(note)] {
+        panic("an audition wasn't played")
+      }
+
+      if ask(edit editor, [0x03, u8(note)]) != [0x83, u8(note), u8(voice)] {
+        panic("an auditioned note wasn't held on its voice")
+      }
+    }
+  }
+}
+
 // Callers keep coming until the server, which has only `max_files` descriptors, turns one away.
 fn check_full(port: net.Port) {
   first = net.connect("127.0.0.1", port)
@@ -150,6 +167,8 @@ fn main() {
     check_tuning(port)
     check_crowd(port)
     check_pipelining(port)
+    check_nothing_hangs(port)
+    check_auditions(port)
     check_nothing_hangs(port)
     check_upkeep(port)
   })
