@@ -54,6 +54,16 @@ play(60)
 A new note takes a silent voice if there is one. Failing that, it interrupts a calibration, and
 after that it cuts off a fading note, then one that the pedal sustains, and last a held one.
 
+To choose the voice yourself, *audition* it:
+
+```python
+ask(0x0C, 69, 5)  # AUDITION: press note 69 on voice 5
+ask(0x03, 69)  # RELEASE
+```
+
+That's refused as busy if another note is held or sustained on that voice, or if this note is held
+or sustained on another. If this note is only fading on another voice, that one falls silent.
+
 ## Keeping it in tune
 
 A table goes out of date as the board warms up. With *upkeep* on, the board tunes each voice that
@@ -77,7 +87,8 @@ whatever the counter reads.
 
 - A voice whose note is held, sustained or fading is never taken for calibration.
 - Unless a press takes its voice, a note is held until it's released or its caller leaves, is then
-  sustained for as long as the pedal is down, and then fades for exactly the release time.
+  sustained for as long as the pedal is down, and then fades for exactly the release time. An
+  audition can also hold it again, or end its fade.
 - A table changes only when its voice's calibration finishes. One that fails or is interrupted
   leaves the old table, and the next starts with no readings.
 - A calibration only finishes if each of its 12 points read within a cent, twice in a row, at the
@@ -91,6 +102,8 @@ whatever the counter reads.
 - With upkeep on, a new note takes a silent voice with no failures that doesn't need tuning, if
   there is one. It doesn't take the spared voice while another is fading, or is silent with no
   failures. The rest of the order, and keeping track of which key came up first, are only tested.
+- An audition never cuts off or moves a held or sustained note. It touches no other voice, except to
+  silence one where its own note was fading.
 - A released note isn't left held, nothing is sustained while the pedal is up, and a caller that the
   board is told has left holds no key or pedal. Noticing that it has left is only tested.
 - One voice is calibrated at a time, and only while it's stale or a request for it stands. A request
@@ -117,11 +130,14 @@ src/status.stet.
   board's time follows the real clock is only tested.
 - The only requests that end a held note are its own RELEASE, and a PRESS that reports cutting it
   off and found no silent or released voice.
+- AUDITION is refused exactly when its voice is missing or retired, or it's busy as "Running it"
+  says, and then gives that reason and changes nothing. Otherwise its caller holds the note on that
+  voice, just as after a PRESS, and the reply names any other note that it cut off.
 - PRESS holds the note on the voice that its reply names, RELEASE leaves it unheld, SET_PEDAL alone
   moves the pedal, SET_UPKEEP alone sets the step, and a request for tuning marks just the working
-  voices that it names. Only the first three change which notes sound, and no request by itself
-  changes a table or retires a voice. These proofs begin at a decoded request and end at a reply
-  that's yet to be encoded.
+  voices that it names. Only the first three and AUDITION change which notes sound, and no request
+  by itself changes a table or retires a voice. These proofs begin at a decoded request and end at a
+  reply that's yet to be encoded.
 
 In src/talk.stet, no caller joins the board until the system has been asked to drop its connection
 190 s after it misses a frame.
@@ -135,7 +151,8 @@ In src/talk.stet, no caller joins the board until the system has been asked to d
 - In random sessions of notes, tuning and faults, only a success changes a table, only a broken
   voice fails a calibration, and only a healthy one finishes, within three cents.
 - The order in which notes are cut off, against a model of the keyboard. With upkeep, which voice
-  each note takes, which is tuned next and what TUNING counts, against a model of that.
+  each note takes, which is tuned next and what TUNING counts, against a model of that. Both are
+  tried with auditions among the presses.
 - With upkeep on, a healthy voice that doesn't need tuning is within three cents, plus 0.4 of a cent
   times the step. Under a note every 60 ms, eight voices are all tuned within 20 s.
 - The oscillators, the counter and the options, and that each of 64 voices reports its own pitch
