@@ -82,32 +82,42 @@ keeps repeating, stays stale, and shows that it needs tuning.
 
 ## What's proved
 
+The proofs are about what the board does, and not about the bytes that it reads and sends. Decoding
+requests, encoding replies, and whatever a reply reports that isn't named below are only tested.
+That includes the voices' states, notes, pitch errors and tables as callers are shown them.
+
+A *stale* voice is one that upkeep is due to tune, and *the wait* is the one before tuning on a
+board that warms up fast. [PROTOCOL.md](PROTOCOL.md#upkeep) says which voice is *spared*.
+
 These hold of the firmware in src/board.stet and src/calibration.stet, whatever it's asked and
 whatever the counter reads.
 
-- A voice whose note is held, sustained or fading is never taken for calibration.
-- Unless a press takes its voice, a note is held until it's released or its caller leaves, is then
-  sustained for as long as the pedal is down, and then fades for exactly the release time. An
-  audition can also hold it again, or end its fade.
-- A table changes only when its voice's calibration finishes. One that fails or is interrupted
+- A voice whose note is held, sustained or fading is never taken for calibration. But if an audition
+  moves a fading note to another voice, the one that it left is silent, and may be taken at once.
+- A note is held until it's released or the last caller to press it leaves. It's then sustained for
+  as long as the pedal is down, and then fades for exactly the release time. Only a press or an
+  audition that takes its voice, or plays that note again, changes that.
+- A table changes only when its voice's calibration succeeds. One that fails or is interrupted
   leaves the old table, and the next starts with no readings.
-- A calibration only finishes if each of its 12 points read within a cent, twice in a row, at the
-  control number that the new table holds for it. It finishes or fails within 192 readings. That a
-  healthy voice's does finish, and that the notes between the points are in tune, is only tested.
+- A calibration only succeeds if each of the new table's 12 points read within a cent, twice in a
+  row. None takes more than 192 readings. That a healthy voice's does succeed, and that the notes
+  between the points are in tune, is only tested.
 - A note never plays on two voices.
-- A press gets a voice unless they're all retired. It cuts off no held or sustained note while a
-  voice is silent, calibrating or fading, and no held note while there's a released one. It cuts off
-  no note at all while a working voice has none, unless upkeep is on and that voice is being
-  calibrated or has failures. It reports just the note that it cut off.
+- A press gets a voice unless they're all retired, and reports just the note that it cut off. It
+  cuts off no held or sustained note while a voice is silent, calibrating or fading, and no held
+  note while one is sustained.
+- A press cuts off no note at all while a voice is silent or calibrating. The exception is with
+  upkeep on, when it may pass over a voice that's calibrating or has failures.
 - With upkeep on, a new note takes a silent voice with no failures that doesn't need tuning, if
   there is one. It doesn't take the spared voice while another is fading, or is silent with no
   failures. The rest of the order, and keeping track of which key came up first, are only tested.
 - An audition never cuts off or moves a held or sustained note. It touches no other voice, except to
   silence one where its own note was fading.
-- A released note isn't left held, nothing is sustained while the pedal is up, and a caller that the
-  board is told has left holds no key or pedal. Noticing that it has left is only tested.
-- One voice is calibrated at a time, and only while it's stale or a request for it stands. A request
-  stands until the voice is tuned or retired, whatever happens to the step.
+- A released note isn't left held, and nothing is sustained while the pedal is up. Once the board is
+  told that a caller has left, that caller holds no key or pedal. Noticing that it has left is only
+  tested.
+- One voice is calibrated at a time, and only while it's stale or a request to tune it stands. A
+  request stands until the voice is tuned or retired, whatever happens to the step.
 - A new step interrupts a calibration exactly when its voice no longer needs tuning.
 - A voice's tuned warmth is the warmth at which its last successful calibration began.
 - During the wait, no voice is calibrated or retired, and each keeps its untuned table, with no
@@ -115,32 +125,33 @@ whatever the counter reads.
 - A voice is retired when three calibrations have failed since one last succeeded, and at no other
   time. It then stays retired.
 
-These hold of the firmware as it's wired up, in src/simulator.stet, src/commands.stet and
-src/status.stet.
+These hold of the firmware together with its counter and the requests that drive it, in
+src/simulator.stet, src/commands.stet and src/status.stet.
 
 - The wait lasts just as long as "Running it" says. From then on, the counter is never idle while a
   silent voice needs tuning. That the server wakes for the end of the wait is only tested.
-- The status shows that a voice needs tuning exactly when it's stale or a request for it stands, and
-  gives the warmth that staleness goes by. That this warmth rises on time is only tested.
+- The status shows that a voice needs tuning exactly when it's stale or a request to tune it stands,
+  and gives the warmth that staleness goes by. That this warmth rises on time is only tested.
 - A reading only reaches the calibration that it was taken for. That the counter reads the right
   oscillator, and reads it well, is only tested.
 - No calibration goes on after its oscillator is broken or repaired. That the next one sees the new
   condition is only tested.
 - As time passes, every fade that's due ends, and no other note or its table changes. That the
   board's time follows the real clock is only tested.
+- PRESS holds the note on the voice that its reply names, and RELEASE leaves it unheld.
 - The only requests that end a held note are its own RELEASE, and a PRESS that reports cutting it
   off and found no silent or released voice.
 - AUDITION is refused exactly when its voice is missing or retired, or it's busy as "Running it"
   says, and then gives that reason and changes nothing. Otherwise its caller holds the note on that
-  voice, just as after a PRESS, and the reply names any other note that it cut off.
-- PRESS holds the note on the voice that its reply names, RELEASE leaves it unheld, SET_PEDAL alone
-  moves the pedal, SET_UPKEEP alone sets the step, and a request for tuning marks just the working
-  voices that it names. Only the first three and AUDITION change which notes sound, and no request
-  by itself changes a table or retires a voice. These proofs begin at a decoded request and end at a
-  reply that's yet to be encoded.
+  voice, just as after a PRESS, and the reply names any note that it cut off there.
+- Only PRESS, AUDITION, RELEASE and SET_PEDAL change which notes sound. It's proved that no other
+  request stops or changes a note. That none starts one is only tested.
+- SET_PEDAL moves the pedal and SET_UPKEEP sets the step, and no other request does either.
+- TUNE_ALL and TUNE_VOICE ask for tuning of just the voices that they name, apart from retired ones.
+  No request by itself changes a table or retires a voice.
 
-In src/talk.stet, no caller joins the board until the system has been asked to drop its connection
-190 s after it misses a frame.
+In src/talk.stet, it's proved that before a caller can play, the operating system has been asked to
+drop its connection 190 s after it misses a frame. That it's then dropped is only tested.
 
 ## What's only tested
 
