@@ -4,6 +4,7 @@ import cursor
 import net
 import sockets { Sockets }
 import tasks
+import server/listener { Connection }
 import server/scenarios {
   checkpoint, close, send_sigterm, start, wait, write_bytes, write_bytes_until,
 }
@@ -784,6 +785,76 @@ test "of two auditions that race for a voice or for a note, just one is played" 
     expect replies[1 - loser][..4] == [0x82, note, voice, 0xFF]
     close("caller-{loser}")
     expect sounds()[voice] == (:held, note) and states()[1 - voice] == :silent
+  })
+}
+
+// Like `ask`, for a caller that has to keep time. It returns as soon as the reply has arrived.
+fn ask_quickly(edit caller: Connection, request: [u8]) -> List<u8> {
+  caller.send(frame(request))
+  receive(edit caller)
+}
+
+fn receive(edit caller: Connection) -> List<u8> {
+  size = caller.read_exact(2).be16(0) else panic("two bytes were read")
+  caller.read_exact(size)
+}
+
+test "upkeep tunes an arpeggio whose notes come round before they've faded, and cuts none off" {
+  from_power_on("", on => {
+    arpeggio: (List<u8>, Duration) =
+      each(([48, 55, 60, 64], 125ms), ([60, 62, 64, 65, 67, 69, 71], 60ms))
+    (notes, beat) = arpeggio
+    socket = net.connect("127.0.0.1", 8090)
+    var player = listener.wrap_outgoing(socket.id(), 1s), played = 0
+    while Clock.monotonic() < on + 25s {
+      if played == 2 * notes.size { _ = ask_quickly(edit player, [0x0A, 10]) }
+      note = notes[played % notes.size]
+      expect ask_quickly(edit player, [0x02, note])[3] == 0xFF
+      wait(beat * 4 / 5)
+      _ = ask_quickly(edit player, [0x03, note])
+      wait(beat / 5)
+      played += 1
+    }
+
+    voices = records(ask_quickly(edit player, [0x01]))
+    expect voices.map(record => record[6]) == [0; 8]
+    sounding = voices.filter(record => record[1] != 0xFF)
+    expect sounding.map(record => record[1]).sorted() == notes
+    for record in sounding { expect signed_at(record, 2).abs() <= 700 }
+  })
+}
+
+test "with upkeep on, a note moves to a tuned voice only if it's fading on one that needs tuning" {
+  from_power_on("--voices 2 --release 1h", on => {
+    _ = press(60)
+    _ = ask("a", [0x03, 60])
+    _ = ask("a", [0x0A, 10])
+    expect press(60) == (0, 0xFF) and states() == [:held, :calibrating]
+    wait_until(on + 3s)
+    expect tuning_of(1) == (:silent, 0, 1, 0) and press(60) == (0, 0xFF)
+    _ = ask("a", [0x04, 1])
+    _ = ask("a", [0x03, 60])
+    expect press(60) == (0, 0xFF)
+
+    _ = ask("a", [0x04, 0])
+    _ = ask("a", [0x03, 60])
+    expect press(60) == (1, 0xFF)
+    expect sounds() == [(:calibrating, 0xFF), (:held, 60)]
+    _ = ask("a", [0x03, 60])
+    wait_until(on + 6s)
+    expect tuning_of(0) == (:silent, 0, 1, 0) and tuning_of(1) == (:fading, 0, 1, 0)
+    expect press(60) == (1, 0xFF)
+  })
+}
+
+test "with upkeep off, a fading note keeps a voice that needs tuning" {
+  from_power_on("--voices 2 --release 1h", on => {
+    _ = press(60)
+    _ = ask("a", [0x03, 60])
+    _ = ask("a", [0x06])
+    wait_until(on + 3s)
+    expect tuning_of(0) == (:fading, 1, 0, 0) and tuning_of(1) == (:silent, 0, 1, 0)
+    expect press(60) == (0, 0xFF)
   })
 }
 
