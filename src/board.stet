@@ -62,6 +62,15 @@ pub type Board {
     }
   }
 
+  // A held or sustained note never moves to another voice.
+  claim every method {
+    every i, was in old @voices {
+      if was.activity is :held(_, _) | :sustained(_) {
+        every j, voice in @voices { j == i or voice.note() != was.note() }
+      }
+    }
+  }
+
   // Unless a press takes its voice or an audition holds it again, a sustained note goes on for as
   // long as the pedal is down, and then fades.
   claim every method except [press, audition] {
@@ -239,7 +248,30 @@ pub fn Board.press(edit self, note: Note, caller: Caller) -> Assignment? {
     }
   }
 
-  // With upkeep on, a new note doesn't go to a voice that needs tuning while a good one is silent.
+  // With upkeep on, no note is played on a voice that needs tuning while a good one is silent,
+  // unless a key or the pedal was keeping it there.
+  claim if @upkeep.step > 0 and result is some(given) {
+    taken = (old @voices)[given.voice]
+    not taken.needs_tuning(@upkeep)
+      or (taken.note() == note and taken.activity is :held(_, _) | :sustained(_))
+      or every voice in old @voices { not is_silent_and_good(voice, @upkeep) }
+  }
+
+  // That's the only reason for a sounding note to change voices, and it takes the good one that has
+  // been silent longest.
+  claim every i, was in old @voices {
+    if was.note() == note and result is some(given) and given.voice != i {
+      @upkeep.step > 0
+        and was.is_fading()
+        and was.needs_tuning(@upkeep)
+        and is_silent_and_good((old @voices)[given.voice], @upkeep)
+        and every voice in old @voices {
+          if is_silent_and_good(voice, @upkeep) { (old @voices)[given.voice].since <= voice.since }
+        }
+    }
+  }
+
+  // With upkeep on, a new note takes a good silent voice if there is one.
   claim if @upkeep.step > 0 and result is some(given) {
     taken = (old @voices)[given.voice]
     taken.note() == note

@@ -276,8 +276,14 @@ fn Keyboard.voices_in(self, state: VoiceState, voices: [Voice]) -> List<Int> {
 }
 
 fn Technician.voice_for(self, note: Note, keyboard: Keyboard, voices: [Voice]) -> Int? {
-  if voices.find_where(voice => voice.note() == note) is some(own) { return own }
   fading = keyboard.voices_in(:fading, voices)
+  faultless = @silent.filter(index => voices[index].failures == 0)
+  tuned = faultless.first_where(index => not @needs_tuning(index, voices))
+  if voices.find_where(voice => voice.note() == note) is some(own) {
+    may_move = @step != 0 and fading.has(own) and @needs_tuning(own, voices)
+    return if may_move { tuned else own } else { own }
+  }
+
   last_resorts = keyboard.voices_in(:sustained, voices) + keyboard.voices_in(:held, voices)
   calibrating = voices.find_where(voice => voice.is_calibrating())
   if @step == 0 {
@@ -285,8 +291,7 @@ fn Technician.voice_for(self, note: Note, keyboard: Keyboard, voices: [Voice]) -
   }
 
   spared = calibrating else fading.first_where(index => @needs_tuning(index, voices))
-  faultless = @silent.filter(index => voices[index].failures == 0)
-  faultless.first_where(index => not @needs_tuning(index, voices))
+  tuned
     else faultless.first_where(index => @tunings[index].tuned_at is not none)
     else faultless.first()
     else fading.first_where(index => spared != index)
