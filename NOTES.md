@@ -27,6 +27,7 @@
 11. A held or sustained note is never cut off while a voice is silent, calibrating or fading.
 12. An auditioned note is released, sustained and let go just as a pressed one is.
 13. A refused audition changes nothing.
+14. A held or sustained note never moves to another voice.
 
 ## Other rules
 
@@ -35,8 +36,10 @@
 - Three failed calibrations in a row retire a voice, until the server restarts.
 - A note that only the pedal sustains counts as released when voices run out. It's still sounding,
   so its voice isn't calibrated.
-- A note that's still sounding keeps its voice at another PRESS. Presses and auditions aren't
-  counted, so one release ends it.
+- A note that's still sounding keeps its voice at another PRESS. But with upkeep on, one that's only
+  fading, on a voice that needs tuning, moves to a silent voice that has no failures and doesn't
+  need tuning, if there is one. The voice that it leaves falls silent at once.
+- Presses and auditions aren't counted, so one release ends a note.
 - A voice isn't busy for its own note: auditioning that there presses it again, for the new caller.
 - An audition of a missing or retired voice gets REFUSED 2 or 3, even if its note is held elsewhere.
 - Among silent voices that rank the same, a note takes the one that has been silent longest. Among

@@ -106,11 +106,17 @@ isn't retired is *stale* if it has no tuned warmth, or if the warmth is at least
   interrupted. Watchers hear of a new step only if a voice record changes.
 - A request counts even if the voice was already stale or being calibrated. It stands, whatever the
   step, until that voice next finishes a calibration successfully or is retired.
-- A voice that never falls silent, as when one note is held or keeps repeating, stays stale.
+- A voice that never falls silent stays stale, as when its note is held or sustained, or keeps
+  repeating with no tuned voice to move to.
+
+With upkeep on, a PRESS of a note that's only fading, on a voice that needs tuning, moves it to a
+silent voice that has no failures and doesn't need tuning. Of those, it takes the one that has been
+silent longest. The voice that it leaves falls silent at once, and is tuned in its turn. PRESSED
+names nothing as cut off. In every other case, a note that's still sounding keeps its voice.
 
 With upkeep on, the board also *spares* one voice: the one being calibrated or, if there's none, the
-one whose key came up first among fading voices that need tuning. At a PRESS, a note that's still
-sounding keeps its voice, even a spared one. Any other takes the first of these:
+one whose key came up first among fading voices that need tuning. That doesn't keep the voice's own
+note from it. A note that isn't sounding takes the first of these:
 
 1. A silent voice with no failures. First come those that don't need tuning, then those with a tuned
    warmth, and then the rest.

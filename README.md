@@ -77,8 +77,9 @@ A healthy voice that doesn't show "needs tuning" is then within three cents, plu
 times the step. Notes go to tuned voices first, and one voice is spared so that tuning goes on while
 you play, even if that cuts off a fading note. [PROTOCOL.md](PROTOCOL.md#upkeep) has the order.
 
-A voice is only tuned while it's silent. One that never falls silent, as when one note is held or
-keeps repeating, stays stale, and shows that it needs tuning.
+A voice is only tuned while it's silent. So if you press a note that's still fading on a voice that
+needs tuning, it moves to a tuned voice, if one is silent. A voice that never falls silent, as when
+its note is held or sustained or has nowhere to move, stays stale, and shows that it needs tuning.
 
 ## What's proved
 
@@ -92,8 +93,8 @@ board that warms up fast. [PROTOCOL.md](PROTOCOL.md#upkeep) says which voice is 
 These hold of the firmware in src/board.stet and src/calibration.stet, whatever it's asked and
 whatever the counter reads.
 
-- A voice whose note is held, sustained or fading is never taken for calibration. But if an audition
-  moves a fading note to another voice, the one that it left is silent, and may be taken at once.
+- A voice whose note is held, sustained or fading is never taken for calibration. But if a press or
+  an audition moves a fading note, the voice that it left is silent, and may be taken at once.
 - A note is held until it's released or the last caller to press it leaves. It's then sustained for
   as long as the pedal is down, and then fades for exactly the release time. Only a press or an
   audition that takes its voice, or plays that note again, changes that.
@@ -102,7 +103,7 @@ whatever the counter reads.
 - A calibration only succeeds if each of the new table's 12 points read within a cent, twice in a
   row. None takes more than 192 readings. That a healthy voice's does succeed, and that the notes
   between the points are in tune, is only tested.
-- A note never plays on two voices.
+- A note never plays on two voices, and a held or sustained one never moves to another.
 - A press gets a voice unless they're all retired, and reports just the note that it cut off. It
   cuts off no held or sustained note while a voice is silent, calibrating or fading, and no held
   note while one is sustained.
@@ -111,8 +112,11 @@ whatever the counter reads.
 - With upkeep on, a new note takes a silent voice with no failures that doesn't need tuning, if
   there is one. It doesn't take the spared voice while another is fading, or is silent with no
   failures. The rest of the order, and keeping track of which key came up first, are only tested.
-- An audition never cuts off or moves a held or sustained note. It touches no other voice, except to
-  silence one where its own note was fading.
+- A press moves a sounding note exactly when upkeep is on, the note is fading on a voice that needs
+  tuning, and there's a silent voice with no failures that doesn't. Keeping track of which of those
+  has been silent longest is only tested.
+- An audition never cuts off a held or sustained note. Neither it nor a press touches any other
+  voice than the one that it takes, except to silence one where its own note was fading.
 - A released note isn't left held, and nothing is sustained while the pedal is up. Once the board is
   told that a caller has left, that caller holds no key or pedal. Noticing that it has left is only
   tested.

@@ -45,12 +45,13 @@ pub type Board {
     }
   }
 
-  // Nor is it silenced first: a voice only stops sounding when its fade has run out, or when an
-  // audition moves its fading note to another voice, as that method's claims say.
-  claim every method except [audition] {
+  // Nor is it silenced first: a voice only stops sounding when its fade has run out, or when its
+  // fading note is played again on another voice.
+  claim every method {
     every i, was in old @voices {
       if was.is_sounding() and not @voices[i].is_sounding() {
-        was.activity is :fading(_, ends) and ends <= @uptime
+        was.activity is :fading(note, ends)
+          and (ends <= @uptime or any voice in @voices { voice.is_holding(note) })
       }
     }
   }
@@ -210,11 +211,11 @@ pub fn Board.press(edit self, note: Note, caller: Caller) -> Assignment? {
   claim (result is none) == (old @voices).all(voice => voice.is_retired())
   claim if result is none { self == old self }
 
-  // The note is held on the voice that's reported, and no other voice is touched.
+  // The note is held on the voice that's reported.
   claim if result is some(given) {
     given.voice < @voices.size
       and @voices[given.voice].activity == :held(note, caller)
-      and every i in 0..@voices.size { i == given.voice or @voices[i] == (old @voices)[i] }
+      and leaves_others_alone(old @voices, @voices, note, given.voice)
   }
 
   // The note that's reported as cut off is the one that was.
@@ -298,7 +299,7 @@ pub fn Board.press(edit self, note: Note, caller: Caller) -> Assignment? {
   index = try @cheapest_voice(note)
   if @voices[index].is_retired() { return none }
 
-  Assignment { voice: index, stolen: hold(edit @voices[index], note, caller, edit @changes) }
+  hold(edit @voices, index, note, caller, edit @changes)
 }
 
 fn Board.cheapest_voice(self, note: Note) -> Int? {
@@ -337,12 +338,7 @@ pub fn Board.audition(edit self, note: Note, index: Size, caller: Caller) -> Ass
       and @voices[index].outcome == if was.is_calibrating() { :interrupted } else { was.outcome }
   }
 
-  // No other voice is touched, except that one where this note was fading falls silent.
-  claim every i, was in old @voices {
-    if i != index and not identical(@voices[i], was) {
-      was.is_fading() and was.note() == note and @voices[i].activity is :silent
-    }
-  }
+  claim leaves_others_alone(old @voices, @voices, note, index)
 
   // No held or sustained note is ever cut off, or moved.
   claim every i, was in old @voices {
@@ -351,15 +347,10 @@ pub fn Board.audition(edit self, note: Note, index: Size, caller: Caller) -> Ass
 
   if @voices[index].note() != note {
     if @voices[index].is_held_or_sustained() { return none }
-
-    // A note never plays on two voices.
-    if @voices.find_where(voice => voice.note() == note) is some(other) {
-      if @voices[other].is_held_or_sustained() { return none }
-      begin(edit @voices[other], :silent, edit @changes)
-    }
+    if @voices.any(voice => voice.note() == note and voice.is_held_or_sustained()) { return none }
   }
 
-  Assignment { voice: index, stolen: hold(edit @voices[index], note, caller, edit @changes) }
+  hold(edit @voices, index, note, caller, edit @changes)
 }
 
 // Returns the voice that was holding the note, if one was.
@@ -676,6 +667,16 @@ pub spec fn is_busy(voices: [Voice], note: Note, index: Int) -> Bool {
   }
 }
 
+// No voice but the one at `index` is touched, except that one where the note was fading falls
+// silent.
+spec fn leaves_others_alone(before: [Voice], after: [Voice], note: Note, index: Int) -> Bool {
+  after.size == before.size and every i, was in before {
+    if i != index and not identical(after[i], was) {
+      was.is_fading() and was.note() == note and after[i].activity is :silent
+    }
+  }
+}
+
 // What becomes of a note whose key is up.
 spec fn is_let_go(activity: Activity, note: Note, pedal: Caller?, fade_end: Duration) -> Bool {
   activity == if pedal is none { :fading(note, fade_end) } else { :sustained(note) }
@@ -690,12 +691,23 @@ pub spec fn keeps_playing(before: [Voice], after: [Voice]) -> Bool {
   }
 }
 
-// Returns the other note that this cuts off.
-fn hold(edit voice: Voice, note: Note, caller: Caller, edit changes: Int) -> Note? {
+// A note never plays on two voices, so any other that had it falls silent.
+fn hold(
+  edit voices: [Voice],
+  index: Size,
+  note: Note,
+  caller: Caller,
+  edit changes: Int,
+) -> Assignment {
+  if voices.find_where(voice => voice.note() == note) is some(other) and other != index {
+    begin(edit voices[other], :silent, edit changes)
+  }
+
+  edit voice = voices[index]
   previous = voice.note()
   if voice.is_calibrating() { voice.outcome = :interrupted }
   begin(edit voice, :held(note, caller), edit changes)
-  if previous == note { none } else { previous }
+  Assignment { voice: index, stolen: if previous == note { none } else { previous } }
 }
 
 fn begin(edit voice: Voice, take activity: Activity, edit changes: Int) {

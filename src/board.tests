@@ -282,11 +282,25 @@ test "the spared voice is the fading one whose key came up first, of those that 
   expect [70, 71, 72, 73].map(note => board.press(note, ann)?.stolen) == [65, 60, 62, 64]
 }
 
-test "a note that's still sounding keeps its voice, even a spared one" {
+test "a fading note keeps its voice, even a spared one, while no tuned voice is silent" {
   var board = playing(2, [60])
   _ = board.release(60)
   board.set_step(10)
   expect board.press(60, ann) == Assignment { voice: 0, stolen: none }
+}
+
+test "a fading note moves to the tuned voice that's been silent longest, and its own waits in line" {
+  var board = playing(5, [60])
+  _ = board.release(60)
+  board.set_step(10)
+  board.start_calibration()
+  for index in [1, 2] { board.finish_calibration(index) }
+  expect board.press(60, ann) == Assignment { voice: 1, stolen: none }
+  expect board.notes() == [none, 60, none, none, none]
+  for index in [3, 4, 0] {
+    expect board.calibrating() == index
+    board.finish_calibration(index)
+  }
 }
 
 test "with upkeep on, a silent voice with failures goes after the spared one, and before a sustained one" {

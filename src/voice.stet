@@ -94,16 +94,20 @@ pub fn Voice.cost_to_take(self, note: Note) -> Int {
 
 // The same, with upkeep on, which keeps notes away from voices that are out of tune or being tuned.
 pub fn Voice.cost_with_upkeep(self, note: Note, upkeep: Upkeep, is_spared: Bool) -> Int {
-  if @note() == note { return 0 }
+  // A note that keeps repeating has to leave a stale voice, or that could never be tuned.
+  if @note() == note {
+    return if @is_fading_to_tune(upkeep) { 2 } else { 0 }
+  }
+
   match @activity {
-    :silent if @failures > 0 => 6
+    :silent if @failures > 0 => 7
     :silent if not @needs_tuning(upkeep) => 1
-    :silent if @tuned_warmth is not none => 2
-    :silent => 3
-    :fading(_, _) if not is_spared => 4
-    :fading(_, _) | :calibrating(_) => 5
-    :sustained(_) => 7
-    :held(_, _) => 8
-    :retired => 9
+    :silent if @tuned_warmth is not none => 3
+    :silent => 4
+    :fading(_, _) if not is_spared => 5
+    :fading(_, _) | :calibrating(_) => 6
+    :sustained(_) => 8
+    :held(_, _) => 9
+    :retired => 10
   }
 }
