@@ -858,6 +858,51 @@ test "with upkeep off, a fading note keeps a voice that needs tuning" {
   })
 }
 
+test "a note stays held until all who pressed or auditioned it have hung up" {
+  with_options("--voices 2 --release 1h", () => {
+    for caller in ["a", "b", "b"] { _ = ask(caller, [0x02, 60]) }
+    expect ask("c", [0x0C, 60, 0])[..4] == [0x82, 60, 0, 0xFF]
+    expect ask("refused", [0x0C, 60, 1]) == [0xFE, 4]
+    _ = write_bytes("editor", frame([0x09]), 1s)
+    for caller in ["c", "a"] {
+      close(caller)
+      expect sounds()[0] == (:held, 60) and changes("editor", 1s).is_empty()
+    }
+
+    close("b")
+    expect sounds()[0] == (:fading, 60)
+  })
+}
+
+test "a note that's released or cut off ends for all its holders, and the next press starts afresh" {
+  with_options("--voices 1 --release 1h", () => {
+    for caller in ["a", "b"] { _ = ask(caller, [0x02, 60]) }
+    expect ask("b", [0x03, 60]) == [0x83, 60, 0] and sounds() == [(:fading, 60)]
+    _ = ask("b", [0x02, 60])
+    close("b")
+    expect sounds() == [(:fading, 60)]
+
+    _ = ask("a", [0x02, 60])
+    expect ask("c", [0x02, 62])[..4] == [0x82, 62, 0, 60]
+    close("c")
+    expect sounds() == [(:fading, 62)]
+  })
+}
+
+test "a note outlasts the callers who race its player to it and then lose their connections" {
+  with_options("--voices 1 --release 1h", () => {
+    _ = simulate(only: [], () => tasks.map_index(3, i => {
+      _ = ask("caller-{i}", [0x02, 60])
+      if i == 1 { close("caller-1") }
+      if i == 2 { expect ask("caller-2", [0x7F]) == [0xFF, 1] }
+    }))
+
+    expect states() == [:held]
+    close("caller-0")
+    expect states() == [:fading]
+  })
+}
+
 test "frames are answered in order, however they're split" {
   with_board(1, () => {
     status = frame(ask("a", [0x01]))
