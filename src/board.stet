@@ -63,6 +63,15 @@ pub type Board {
     }
   }
 
+  // For as long as a note stays held, no caller loses its share of it except by leaving.
+  claim every method except [leave] {
+    every i, was in old @voices {
+      if was.activity is :held(note, _) and @voices[i].is_holding(note) {
+        every caller: Caller { @voices[i].is_held_by(caller) or not was.is_held_by(caller) }
+      }
+    }
+  }
+
   // A held or sustained note never moves to another voice.
   claim every method {
     every i, was in old @voices {

@@ -12,7 +12,7 @@ import ./upkeep { Percent }
 import ./voice { Outcome, Voice }
 
 // The model knows nothing of voices or tuning, since neither should change what a player hears.
-data Sound { note: Note, state: VoiceState, holder: Int, fade_left: Duration = 1s }
+data Sound { note: Note, state: VoiceState, holders: List<Int> = [], fade_left: Duration = 1s }
 
 type Keyboard {
   sounds: List<Sound> = [],  // in the order that their keys last moved
@@ -21,8 +21,9 @@ type Keyboard {
 
 // Returns the note that had to make room.
 fn Keyboard.press(edit self, note: Note, holder: Int, room: Int) -> Note? {
+  others = @sounds.filter(sound => sound.note == note).flat_map(sound => sound.holders)
   @sounds.retain(sound => sound.note != note)
-  @sounds.push(Sound { note, state: :held, holder })
+  @sounds.push(Sound { note, state: :held, holders: others + [holder] })
   if @sounds.size <= room { return none }
   oldest = @sounds.find_where(sound => sound.state is :fading)
     else @sounds.find_where(sound => sound.state is :sustained)
@@ -53,7 +54,7 @@ fn Keyboard.audition(
   } else {
     stolen = if occupant == note { none } else { occupant }
     expect reply is :pressed(_, given, _) and given.voice == index and given.stolen == stolen
-    @sounds.retain(sound => sound.note != occupant)
+    @sounds.retain(sound => sound.note != stolen)
     _ = @press(note, holder, voices.size)
   }
 }
@@ -61,7 +62,7 @@ fn Keyboard.audition(
 fn Keyboard.release(edit self, note: Note) {
   at = @sounds.find_where(sound => sound.note == note and sound.state is :held) else return
   sound = @sounds.remove(at)
-  @sounds.push(Sound { ..sound, state: if @pedal_holder is none { :fading } else { :sustained } })
+  @sounds.push(Sound { note, state: if @pedal_holder is none { :fading } else { :sustained } })
 }
 
 fn Keyboard.set_pedal(edit self, holder: Int?) {
@@ -73,8 +74,9 @@ fn Keyboard.set_pedal(edit self, holder: Int?) {
 
 // A departing caller's keys all come up at once, and `order` breaks the tie.
 fn Keyboard.leave(edit self, holder: Int, order: [Note]) {
+  for edit sound in @sounds { sound.holders.retain(other => other != holder) }
   for note in order {
-    if @sounds.any(sound => sound.note == note and sound.holder == holder) { @release(note) }
+    if @sounds.any(sound => sound.note == note and sound.holders.is_empty()) { @release(note) }
   }
 
   if @pedal_holder == holder { @set_pedal(none) }
@@ -104,7 +106,7 @@ fn random_request(edit rng: random.Rng) -> Request {
 }
 
 fn take_random_step(edit simulator: Simulator, edit keyboard: Keyboard, edit rng: random.Rng) {
-  caller = Caller { id: rng.below(2) }
+  caller = Caller { id: rng.below(3) }
   voices = Status.of(simulator).voices
   if rng.chance(0.3) {
     time = 100ms * rng.below(20)
@@ -147,7 +149,7 @@ test "tuning and faults never change which notes sound, until a voice is retired
   }
 
   // Once everyone has gone, no note hangs and all of the tuning gets done.
-  for id in 0..2 {
+  for id in 0..3 {
     simulator.operate((edit board) => board.leave(Caller { id }))
   }
 

@@ -44,6 +44,10 @@ pub fn Voice.is_sounding(self) -> Bool { @note() is not none }
 
 pub fn Voice.is_holding(self, note: Note) -> Bool { @activity is :held(held, _) and held == note }
 
+pub spec fn Voice.is_held_by(self, caller: Caller) -> Bool {
+  @activity is :held(_, holder) and holder == caller
+}
+
 pub fn Voice.is_held_or_sustained(self) -> Bool { @activity is :held(_, _) | :sustained(_) }
 
 pub fn Voice.is_fading(self) -> Bool { @activity is :fading(_, _) }
