@@ -47,7 +47,9 @@
 - A note that loses its voice doesn't come back when another is free, and releasing it does nothing.
 - The pedal doesn't catch a note that's already fading.
 - Callers share one keyboard and one pedal, so any caller can release any note or lift the pedal.
-  The last to press a key or the pedal owns it, and it's let go when that caller's connection ends.
+  The last to press the pedal owns it, and it's let go when that caller's connection ends.
+- A held note belongs to every caller that has pressed or auditioned it since it became held. When a
+  connection ends, the note is let go only if none of those is left.
 - Of the voices that need tuning, the one that has been silent longest goes first, whether it's
   stale or was asked for. A request doesn't move a voice that's waiting, or restart its calibration.
 - A new step doesn't clear a voice's failures. If the voice no longer needs tuning it isn't retried,

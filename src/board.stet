@@ -1,9 +1,10 @@
 // The board's firmware, which decides what each voice does.
 import ./calibration { Calibration, was_read_in_tune }
 import ./correction { CorrectionTable }
+import ./holders { Caller, Holders }
 import ./pitch { Control, Note, PitchError }
 import ./upkeep { Percent, Upkeep }
-import ./voice { Activity, Caller, Voice }
+import ./voice { Activity, Voice }
 
 pub const max_voices = 64
 const failures_to_retire = 3
@@ -223,7 +224,7 @@ pub fn Board.press(edit self, note: Note, caller: Caller) -> Assignment? {
   // The note is held on the voice that's reported.
   claim if result is some(given) {
     given.voice < @voices.size
-      and @voices[given.voice].activity == :held(note, caller)
+      and was_pressed((old @voices)[given.voice], @voices[given.voice], note, caller)
       and leaves_others_alone(old @voices, @voices, note, given.voice)
   }
 
@@ -343,7 +344,7 @@ pub fn Board.audition(edit self, note: Note, index: Size, caller: Caller) -> Ass
     was = (old @voices)[index]
     given.voice == index
       and given.stolen == (if was.note() == note { none } else { was.note() })
-      and @voices[index].activity == :held(note, caller)
+      and was_pressed(was, @voices[index], note, caller)
       and @voices[index].outcome == if was.is_calibrating() { :interrupted } else { was.outcome }
   }
 
@@ -404,36 +405,31 @@ pub fn Board.lift_pedal(edit self) {
   @pedal_holder = none
 }
 
-// Lets go of the keys and the pedal that a departed caller was holding.
+// Lets go of the pedal that a departed caller was holding, and the keys that nobody else is.
 pub fn Board.leave(edit self, caller: Caller) {
   claim @pedal_holder == if old @pedal_holder == caller { none } else { old @pedal_holder }
-  claim every voice in @voices {
-    if voice.activity is :held(_, holder) { holder != caller }
-  }
-
+  claim every voice in @voices { not voice.is_held_by(caller) }
   claim every i, was in old @voices {
-    if was.activity is :held(note, holder) {
-      if holder == caller {
-        is_let_go(@voices[i].activity, note, @pedal_holder, @uptime + @release_time)
-      } else {
-        @voices[i].activity == was.activity
-      }
-    }
+    was_left(was, @voices[i], caller, @pedal_holder, @uptime + @release_time)
   }
 
   if @pedal_holder == caller { @lift_pedal() }
   spec before = @voices  // The proof is slow without this and the invariant.
   for index in 0..@voices.size {
-    // So far, only the caller's own keys have come up.
     invariant every i, was in before {
-      if i < index and was.activity is :held(note, holder) and holder == caller {
-        is_let_go(@voices[i].activity, note, @pedal_holder, @uptime + @release_time)
+      if i < index and was.activity is :held(_, _) {
+        was_left(was, @voices[i], caller, @pedal_holder, @uptime + @release_time)
       } else {
-        @voices[i].activity == was.activity
+        identical(@voices[i], was)
       }
     }
 
-    if @voices[index].activity is :held(note, holder) and holder == caller { _ = @release(note) }
+    :held(note, holders) = @voices[index].activity else continue
+    if holders.without(caller) is some(rest) {
+      @voices[index].activity = :held(note, rest)
+    } else {
+      _ = @release(note)
+    }
   }
 }
 
@@ -686,6 +682,32 @@ spec fn leaves_others_alone(before: [Voice], after: [Voice], note: Note, index: 
   }
 }
 
+// The note is held by the caller, by whoever was holding it there already, and by nobody else.
+pub spec fn was_pressed(was: Voice, now: Voice, note: Note, caller: Caller) -> Bool {
+  now.is_holding(note) and every other: Caller {
+    now.is_held_by(other) == (other == caller or (was.is_holding(note) and was.is_held_by(other)))
+  }
+}
+
+// A held note is let go if the caller was its only holder. Otherwise the rest go on holding it, and
+// it keeps its place in the order of cutting off.
+spec fn was_left(
+  was: Voice,
+  now: Voice,
+  caller: Caller,
+  pedal: Caller?,
+  fade_end: Duration,
+) -> Bool {
+  :held(note, _) = was.activity else return true
+  if any other: Caller { other != caller and was.is_held_by(other) } {
+    now.is_holding(note) and now.since == was.since and every other: Caller {
+      now.is_held_by(other) == (other != caller and was.is_held_by(other))
+    }
+  } else {
+    is_let_go(now.activity, note, pedal, fade_end)
+  }
+}
+
 // What becomes of a note whose key is up.
 spec fn is_let_go(activity: Activity, note: Note, pedal: Caller?, fade_end: Duration) -> Bool {
   activity == if pedal is none { :fading(note, fade_end) } else { :sustained(note) }
@@ -715,7 +737,12 @@ fn hold(
   edit voice = voices[index]
   previous = voice.note()
   if voice.is_calibrating() { voice.outcome = :interrupted }
-  begin(edit voice, :held(note, caller), edit changes)
+  holders = match voice.activity {
+    :held(held, others) if held == note => others.including(caller)
+    else => Holders(caller)
+  }
+
+  begin(edit voice, :held(note, holders), edit changes)
   Assignment { voice: index, stolen: if previous == note { none } else { previous } }
 }
 

@@ -73,13 +73,21 @@ test "a sustained note is taken after a fading one, and before a held one" {
   expect board.press(72, ann)?.stolen == 60
 }
 
-test "a caller who leaves lets go of just the notes that it pressed last" {
+test "a caller who leaves lets go of just the notes that nobody else is holding" {
   var board = playing(3, [60, 64, 67])
   _ = board.press(64, bob)
   board.press_pedal(ann)
   board.leave(ann)
   board.advance(1s)
   expect board.notes() == [none, 64, none]
+}
+
+test "a shared note is still cut off in its turn after one of its holders has left" {
+  var board = playing(2, [60])
+  _ = board.press(60, bob)
+  _ = board.press(64, ann)
+  board.leave(bob)
+  expect board.press(67, ann)?.stolen == 60
 }
 
 test "another caller's pedal sustains the notes of one who leaves" {
@@ -319,7 +327,7 @@ test "an audition of a voice's own note presses it again, for the new caller" {
   if each(true, false) { _ = board.release(60) }
   expect board.audition(60, 0, bob) == Assignment { voice: 0, stolen: none }
   board.leave(ann)
-  expect board.voices[0].activity == :held(60, bob)
+  expect board.voices[0].activity == :held(60, Holders(bob))
 }
 
 test "an audition neither cuts off a held or sustained note, nor plays it on a second voice" {

@@ -1,10 +1,10 @@
 // Carries out each request. Nothing here waits.
-import ./board { Board, is_busy, keeps_playing }
+import ./board { Board, is_busy, keeps_playing, was_pressed }
+import ./holders { Caller }
 import ./pitch { Note }
 import ./protocol { Reply, Request }
 import ./simulator { Simulator }
 import ./status { Status }
-import ./voice { Caller }
 
 pub fn run(edit simulator: Simulator, caller: Caller, request: Request) -> Reply {
   // No request changes a table, a count of failures or a retirement. Only readings do.
@@ -46,15 +46,16 @@ pub fn run(edit simulator: Simulator, caller: Caller, request: Request) -> Reply
     }
   }
 
-  // A note is held on the voice that the reply names, for the caller that pressed it.
+  // A note is held on the voice that the reply names, and the caller joins any who were holding it.
   claim if request is :press(note) {
-    if (old simulator.board).voices.all(voice => voice.is_retired()) {
+    before = (old simulator.board).voices
+    if before.all(voice => voice.is_retired()) {
       result is :refused(:no_voice_left)
     } else {
       result is :pressed(played, given, _)
         and played == note
         and given.voice < simulator.board.voices.size
-        and simulator.board.voices[given.voice].activity == :held(note, caller)
+        and was_pressed(before[given.voice], simulator.board.voices[given.voice], note, caller)
     }
   }
 
@@ -72,7 +73,7 @@ pub fn run(edit simulator: Simulator, caller: Caller, request: Request) -> Reply
         and played == note
         and given.voice == index
         and given.stolen == (if before[index].note() == note { none } else { before[index].note() })
-        and simulator.board.voices[index].activity == :held(note, caller)
+        and was_pressed(before[index], simulator.board.voices[index], note, caller)
     }
   }
 

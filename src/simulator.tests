@@ -1,6 +1,6 @@
 import ./calibration { Failure }
+import ./holders { Caller }
 import ./pitch { Note, cent }
-import ./voice { Caller }
 
 const ann: Caller = Caller { id: 1 }
 

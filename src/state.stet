@@ -1,9 +1,9 @@
 // The one board that all connections share, kept in step with the clock.
 import shared_state { SharedState, Tx }
 import tasks
+import ./holders { Caller }
 import ./simulator { Simulator }
 import ./status { Status }
-import ./voice { Caller }
 
 pub shared port Shared = SharedState<State>
 

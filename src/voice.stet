@@ -1,15 +1,13 @@
 // What the board knows about one voice.
 import ./calibration { Calibration, Failure }
 import ./correction { CorrectionTable }
+import ./holders { Caller, Holders }
 import ./pitch { Note }
 import ./upkeep { Percent, Upkeep }
 
-// One connection. Its notes and its pedal are let go when it ends.
-pub data Caller { id: Int }
-
 pub type Activity =
   | silent
-  | held(note: Note, holder: Caller)
+  | held(note: Note, holders: Holders)
   | sustained(note: Note)               // released, and kept by the pedal
   | fading(note: Note, ends: Duration)  // released, and heard until the board's uptime is `ends`
   | calibrating(Calibration)
@@ -45,7 +43,7 @@ pub fn Voice.is_sounding(self) -> Bool { @note() is not none }
 pub fn Voice.is_holding(self, note: Note) -> Bool { @activity is :held(held, _) and held == note }
 
 pub spec fn Voice.is_held_by(self, caller: Caller) -> Bool {
-  @activity is :held(_, holder) and holder == caller
+  @activity is :held(_, holders) and holders.has(caller)
 }
 
 pub fn Voice.is_held_or_sustained(self) -> Bool { @activity is :held(_, _) | :sustained(_) }
