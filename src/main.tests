@@ -903,6 +903,32 @@ test "a note outlasts the callers who race its player to it and then lose their 
   })
 }
 
+test "the pedal belongs to all who put it down since it was last up, and anyone can lift it" {
+  with_options("--voices 2 --release 1h", () => {
+    _ = write_bytes("a", note_and_pedal + frame([0x03, 60]), 1s)
+    _ = ask("b", [0x04, 1])
+    close("b")
+    expect is_pedal_down() and sounds()[0] == (:sustained, 60)
+    _ = ask("c", [0x04, 0])
+    expect sounds()[0] == (:fading, 60)
+    _ = ask("c", [0x04, 1])
+    close("c")
+    expect not is_pedal_down()
+  })
+}
+
+test "a pedal that callers put down at the same time comes up when the last of them hangs up" {
+  with_board(1, () => {
+    _ = simulate(only: [], () => tasks.map_index(3, i => ask("caller-{i}", [0x04, 1])))
+    for i in 0..3 {
+      expect is_pedal_down()
+      close("caller-{i}")
+    }
+
+    expect not is_pedal_down()
+  })
+}
+
 test "frames are answered in order, however they're split" {
   with_board(1, () => {
     status = frame(ask("a", [0x01]))
