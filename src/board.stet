@@ -73,6 +73,11 @@ pub type Board {
     }
   }
 
+  // Nor does it lose its share of the pedal, until that's lifted.
+  claim every method except [lift_pedal, leave] {
+    every caller: Caller { has_pedal(@pedal_holder, caller) or not has_pedal(old @pedal_holder, caller) }
+  }
+
   // A held or sustained note never moves to another voice.
   claim every method {
     every i, was in old @voices {
@@ -707,6 +712,8 @@ spec fn was_left(
     is_let_go(now.activity, note, pedal, fade_end)
   }
 }
+
+spec fn has_pedal(pedal: Caller?, caller: Caller) -> Bool { pedal == caller }
 
 // What becomes of a note whose key is up.
 spec fn is_let_go(activity: Activity, note: Note, pedal: Caller?, fade_end: Duration) -> Bool {

@@ -16,7 +16,7 @@ data Sound { note: Note, state: VoiceState, holders: List<Int> = [], fade_left: 
 
 type Keyboard {
   sounds: List<Sound> = [],  // in the order that their keys last moved
-  pedal_holder: Int? = none,
+  pedal_holders: List<Int> = [],
 }
 
 // Returns the note that had to make room.
@@ -62,11 +62,11 @@ fn Keyboard.audition(
 fn Keyboard.release(edit self, note: Note) {
   at = @sounds.find_where(sound => sound.note == note and sound.state is :held) else return
   sound = @sounds.remove(at)
-  @sounds.push(Sound { note, state: if @pedal_holder is none { :fading } else { :sustained } })
+  @sounds.push(Sound { note, state: if @pedal_holders.is_empty() { :fading } else { :sustained } })
 }
 
 fn Keyboard.set_pedal(edit self, holder: Int?) {
-  @pedal_holder = holder
+  if holder is some(id) { @pedal_holders.push(id) } else { @pedal_holders.clear() }
   for edit sound in @sounds {
     if holder is none and sound.state is :sustained { sound.state = :fading }
   }
@@ -79,7 +79,8 @@ fn Keyboard.leave(edit self, holder: Int, order: [Note]) {
     if @sounds.any(sound => sound.note == note and sound.holders.is_empty()) { @release(note) }
   }
 
-  if @pedal_holder == holder { @set_pedal(none) }
+  @pedal_holders.retain(other => other != holder)
+  if @pedal_holders.is_empty() { @set_pedal(none) }
 }
 
 fn Keyboard.wait(edit self, time: Duration) {
@@ -144,6 +145,7 @@ test "tuning and faults never change which notes sound, until a voice is retired
   for _ in 0..300 {
     take_random_step(edit simulator, edit keyboard, edit rng)
     voices = Status.of(simulator).voices
+    expect Status.of(simulator).is_pedal_down == not keyboard.pedal_holders.is_empty()
     heard = voices.filter_map(voice => (try voice.note, voice.state.code))
     expect heard.sorted() == keyboard.sounds.map(sound => (sound.note, sound.state.code)).sorted()
   }
