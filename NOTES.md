@@ -16,7 +16,8 @@
 4. A note that I'm holding is only cut off when there's no silent or released voice to take.
 5. A retired voice never plays again. At every warm-up, a voice that's healthy throughout a
    calibration doesn't fail it, so a healthy voice is never retired.
-6. No note hangs once its key and the pedal are up, or their caller has gone.
+6. No note hangs once its key and the pedal are up, or all their holders have gone. But a caller's
+   leaving never ends a note or lifts a pedal that a remaining caller holds.
 7. At every warm-up, a healthy voice plays all 128 notes within three cents when its calibration
    finishes.
 8. A request for tuning is never lost, even if it's made during a fast warm-up's wait, or upkeep's
@@ -46,10 +47,6 @@
   fading, sustained or held notes that do, it cuts off the one whose key moved longest ago.
 - A note that loses its voice doesn't come back when another is free, and releasing it does nothing.
 - The pedal doesn't catch a note that's already fading.
-- Callers share one keyboard and one pedal, so any caller can release any note or lift the pedal.
-  The last to press the pedal owns it, and it's let go when that caller's connection ends.
-- A held note belongs to every caller that has pressed or auditioned it since it became held. When a
-  connection ends, the note is let go only if none of those is left.
 - Of the voices that need tuning, the one that has been silent longest goes first, whether it's
   stale or was asked for. A request doesn't move a voice that's waiting, or restart its calibration.
 - A new step doesn't clear a voice's failures. If the voice no longer needs tuning it isn't retried,

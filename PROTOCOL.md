@@ -43,6 +43,12 @@ whether or not the voice is spared, needs tuning or has failures.
   is REFUSED 4 too. If it's fading on another, that voice falls silent at once, which PRESSED doesn't
   report.
 
+Callers share one keyboard and one pedal. A held note belongs to every caller that has pressed or
+auditioned it since it became held, and a refused audition doesn't count. The pedal belongs to every
+caller that has put it down since it was last up. When a connection ends, however it ends, a note or
+the pedal is let go only if none of its holders is left. Any caller's RELEASE ends a note for all of
+them, and so does its being cut off. Any caller can lift the pedal for all.
+
 ## Replies
 
 | Kind | Name | Fields |

@@ -95,9 +95,12 @@ whatever the counter reads.
 
 - A voice whose note is held, sustained or fading is never taken for calibration. But if a press or
   an audition moves a fading note, the voice that it left is silent, and may be taken at once.
-- A note is held until it's released or the last caller to press it leaves. It's then sustained for
-  as long as the pedal is down, and then fades for exactly the release time. Only a press or an
+- A note is held until it's released or all of its holders have left. It's then sustained for as
+  long as the pedal is down, and then fades for exactly the release time. Only a press or an
   audition that takes its voice, or plays that note again, changes that.
+- A note's holders are just the callers that have pressed or auditioned it since it became held, and
+  haven't left. The pedal's are those that have put it down since it was last up, and haven't left.
+  It stays down until it's lifted, or the last of them leaves.
 - A table changes only when its voice's calibration succeeds. One that fails or is interrupted
   leaves the old table, and the next starts with no readings.
 - A calibration only succeeds if each of the new table's 12 points read within a cent, twice in a
@@ -165,15 +168,15 @@ drop its connection 190 s after it misses a frame. That it's then dropped is onl
   repaired at any time before it's retired gets tuned.
 - In random sessions of notes, tuning and faults, only a success changes a table, only a broken
   voice fails a calibration, and only a healthy one finishes, within three cents.
-- The order in which notes are cut off, against a model of the keyboard. With upkeep, which voice
-  each note takes, which is tuned next and what TUNING counts, against a model of that. Both are
-  tried with auditions among the presses.
+- The order in which notes are cut off, against a model of a keyboard that three callers share. With
+  upkeep, which voice each note takes, which is tuned next and what TUNING counts, against a model
+  of that. Both are tried with auditions among the presses.
 - With upkeep on, a healthy voice that doesn't need tuning is within three cents, plus 0.4 of a cent
   times the step. Under a note every 60 ms, eight voices are all tuned within 20 s.
 - The oscillators, the counter and the options, and that each of 64 voices reports its own pitch
   error and table.
-- A caller's notes and pedal are let go when it hangs up, is reset, sends a malformed frame, takes
-  over 10 s on a frame or is dropped for not reading. So they are when its machine vanishes. The
+- A caller gives up its notes and pedal when it hangs up, is reset, sends a malformed frame, takes
+  over 10 s on a frame or is dropped for not reading. So it does when its machine vanishes. The
   gate checks the 190 s limit that the system is given, but waiting for the drop takes minutes, so
   only `slow/vanish.py tmp/main` does that, on Linux and outside the gate.
 - The frames, watching, callers that act at once, a full server and shutdown.

@@ -13,7 +13,7 @@ pub type VoiceCount = Int where 1 <= it <= max_voices
 
 pub type Board {
   pub readonly voices: List<Voice>,
-  pub readonly pedal_holder: Caller? = none,
+  pub readonly pedal_holders: Holders? = none,
   pub readonly uptime: Duration = 0s,
   pub readonly tuning_starts: Duration,  // the uptime that calibration waits for
   pub readonly upkeep: Upkeep = Upkeep {},
@@ -28,7 +28,7 @@ pub type Board {
   }
 
   // No note is left sustained once the pedal is up.
-  claim @pedal_holder is not none or every voice in @voices { voice.activity is not :sustained(_) }
+  claim @pedal_holders is not none or every voice in @voices { voice.activity is not :sustained(_) }
 
   // There's one counter, so only one voice is calibrated at a time.
   claim every i in 0..@voices.size {
@@ -75,7 +75,9 @@ pub type Board {
 
   // Nor does it lose its share of the pedal, until that's lifted.
   claim every method except [lift_pedal, leave] {
-    every caller: Caller { has_pedal(@pedal_holder, caller) or not has_pedal(old @pedal_holder, caller) }
+    every caller: Caller {
+      has_pedal(@pedal_holders, caller) or not has_pedal(old @pedal_holders, caller)
+    }
   }
 
   // A held or sustained note never moves to another voice.
@@ -92,7 +94,7 @@ pub type Board {
   claim every method except [press, audition] {
     every i, was in old @voices {
       if was.activity is :sustained(note) {
-        is_let_go(@voices[i].activity, note, @pedal_holder, @uptime + @release_time)
+        is_let_go(@voices[i].activity, note, @pedal_holders, @uptime + @release_time)
       }
     }
   }
@@ -120,7 +122,9 @@ pub type Board {
   claim every method { @release_time == old @release_time }
   claim every method except [advance] { @uptime == old @uptime }
   claim every method except [warm_to] { @upkeep.warmth == (old @upkeep).warmth }
-  claim every method except [press_pedal, lift_pedal, leave] { @pedal_holder == old @pedal_holder }
+  claim every method except [press_pedal, lift_pedal, leave] {
+    @pedal_holders == old @pedal_holders
+  }
 
   // A table only changes when its voice's calibration succeeds.
   claim every method {
@@ -374,7 +378,7 @@ pub fn Board.release(edit self, note: Note) -> Size? {
   claim every i, was in old @voices { was.is_holding(note) or @voices[i] == was }
   claim every i, was in old @voices {
     if was.is_holding(note) {
-      result == i and is_let_go(@voices[i].activity, note, @pedal_holder, @uptime + @release_time)
+      result == i and is_let_go(@voices[i].activity, note, @pedal_holders, @uptime + @release_time)
     }
   }
 
@@ -389,16 +393,16 @@ pub fn Board.release(edit self, note: Note) -> Size? {
   index
 }
 
-pub fn Board.is_pedal_down(self) -> Bool { @pedal_holder is not none }
+pub fn Board.is_pedal_down(self) -> Bool { @pedal_holders is not none }
 
 pub fn Board.press_pedal(edit self, caller: Caller) {
-  claim @pedal_holder == caller
+  claim has_joined_pedal(old @pedal_holders, @pedal_holders, caller)
 
-  @pedal_holder = caller
+  @pedal_holders = @pedal_holders?.including(caller) else Holders(caller)
 }
 
 pub fn Board.lift_pedal(edit self) {
-  claim @pedal_holder is none
+  claim @pedal_holders is none
 
   // Each voice keeps its `since`, so the note whose key came up first is still taken first.
   for edit voice in @voices {
@@ -407,23 +411,28 @@ pub fn Board.lift_pedal(edit self) {
     }
   }
 
-  @pedal_holder = none
+  @pedal_holders = none
 }
 
-// Lets go of the pedal that a departed caller was holding, and the keys that nobody else is.
+// Lets go of the keys and the pedal that only a departed caller was holding.
 pub fn Board.leave(edit self, caller: Caller) {
-  claim @pedal_holder == if old @pedal_holder == caller { none } else { old @pedal_holder }
-  claim every voice in @voices { not voice.is_held_by(caller) }
-  claim every i, was in old @voices {
-    was_left(was, @voices[i], caller, @pedal_holder, @uptime + @release_time)
+  claim @is_pedal_down()
+    == any other: Caller { other != caller and has_pedal(old @pedal_holders, other) }
+  claim every other: Caller {
+    has_pedal(@pedal_holders, other) == (other != caller and has_pedal(old @pedal_holders, other))
   }
 
-  if @pedal_holder == caller { @lift_pedal() }
+  claim every voice in @voices { not voice.is_held_by(caller) }
+  claim every i, was in old @voices {
+    was_left(was, @voices[i], caller, @pedal_holders, @uptime + @release_time)
+  }
+
+  if @pedal_holders?.without(caller) is some(rest) { @pedal_holders = rest } else { @lift_pedal() }
   spec before = @voices  // The proof is slow without this and the invariant.
   for index in 0..@voices.size {
     invariant every i, was in before {
       if i < index and was.activity is :held(_, _) {
-        was_left(was, @voices[i], caller, @pedal_holder, @uptime + @release_time)
+        was_left(was, @voices[i], caller, @pedal_holders, @uptime + @release_time)
       } else {
         identical(@voices[i], was)
       }
@@ -700,7 +709,7 @@ spec fn was_left(
   was: Voice,
   now: Voice,
   caller: Caller,
-  pedal: Caller?,
+  pedal: Holders?,
   fade_end: Duration,
 ) -> Bool {
   :held(note, _) = was.activity else return true
@@ -713,10 +722,19 @@ spec fn was_left(
   }
 }
 
-spec fn has_pedal(pedal: Caller?, caller: Caller) -> Bool { pedal == caller }
+spec fn has_pedal(pedal: Holders?, caller: Caller) -> Bool {
+  pedal is some(holders) and holders.has(caller)
+}
+
+// The pedal is held by the caller, by whoever was holding it already, and by nobody else.
+pub spec fn has_joined_pedal(was: Holders?, now: Holders?, caller: Caller) -> Bool {
+  every other: Caller {
+    has_pedal(now, other) == (other == caller or has_pedal(was, other))
+  }
+}
 
 // What becomes of a note whose key is up.
-spec fn is_let_go(activity: Activity, note: Note, pedal: Caller?, fade_end: Duration) -> Bool {
+spec fn is_let_go(activity: Activity, note: Note, pedal: Holders?, fade_end: Duration) -> Bool {
   activity == if pedal is none { :fading(note, fade_end) } else { :sustained(note) }
 }
 

@@ -1,5 +1,5 @@
 // Carries out each request. Nothing here waits.
-import ./board { Board, is_busy, keeps_playing, was_pressed }
+import ./board { Board, has_joined_pedal, is_busy, keeps_playing, was_pressed }
 import ./holders { Caller }
 import ./pitch { Note }
 import ./protocol { Reply, Request }
@@ -31,7 +31,7 @@ pub fn run(edit simulator: Simulator, caller: Caller, request: Request) -> Reply
   }
 
   claim request is :set_pedal(_)
-    or simulator.board.pedal_holder == (old simulator.board).pedal_holder
+    or simulator.board.pedal_holders == (old simulator.board).pedal_holders
 
   // Only SET_UPKEEP changes the step, and no request changes the warmth.
   claim simulator.board.upkeep.warmth == (old simulator.board).upkeep.warmth
@@ -86,7 +86,11 @@ pub fn run(edit simulator: Simulator, caller: Caller, request: Request) -> Reply
   }
 
   claim if request is :set_pedal(is_down) {
-    simulator.board.pedal_holder == if is_down { caller } else { none }
+    if is_down {
+      has_joined_pedal((old simulator.board).pedal_holders, simulator.board.pedal_holders, caller)
+    } else {
+      simulator.board.pedal_holders is none
+    }
   }
 
   claim if request is :tune_all {

@@ -1,4 +1,4 @@
-// The callers that share a key.
+// The callers that share a key or the pedal.
 
 // One connection. It stops holding anything when it ends.
 pub data Caller { id: Int }

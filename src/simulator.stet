@@ -115,7 +115,7 @@ pub fn Simulator.advance(edit self, uptime: Duration) {
 
   // However many calibrations come and go meanwhile, time ends no note but those that fade out.
   claim keeps_lasting_notes((old @board).voices, @board.voices, uptime)
-  claim @board.pedal_holder == (old @board).pedal_holder
+  claim @board.pedal_holders == (old @board).pedal_holders
 
   while @next_event() is some(due) and due <= uptime { @step_to(due) }
 
@@ -123,7 +123,7 @@ pub fn Simulator.advance(edit self, uptime: Duration) {
 }
 
 fn Simulator.step_to(edit self, now: Duration) {
-  claim @board.uptime == now and @board.pedal_holder == (old @board).pedal_holder
+  claim @board.uptime == now and @board.pedal_holders == (old @board).pedal_holders
   claim keeps_lasting_notes((old @board).voices, @board.voices, now)
   claim has_no_overdue_fade(@board)
 
