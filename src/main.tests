@@ -929,6 +929,51 @@ test "a pedal that callers put down at the same time comes up when the last of t
   })
 }
 
+// The scene begins just after voice 0, which was tuned, has died and failed once. Voice 1 holds 70.
+fn after_one_failure(scene: fn()) {
+  from_power_on("--voices 2 --warm-up 15s", on => {
+    _ = ask("a", [0x07, 0])
+    wait_until(on + 2s)
+    _ = ask("a", [0x08, 0, 1])
+    _ = ask("a", [0x0C, 70, 1])
+    _ = ask("a", [0x0A, 1])
+    while tuning_of(0).3 == 0 {}
+    scene()
+  })
+}
+
+test "whatever the step, upkeep retries a voice with failures until it's tuned or retired" {
+  after_one_failure(() => {
+    is_repaired = each(true, false)
+    if is_repaired { _ = ask("a", [0x08, 0, 0]) }
+    _ = ask("a", [0x0A, 100])
+    _ = ask("a", [0x03, 70])
+    expect tuning_of(0).1 == 1
+    wait(5s)
+    if not is_repaired {
+      expect tuning_of(0) == (:retired, 0, 3, 3)
+      return
+    }
+
+    for voice in 0..2 { expect tuning_of(voice) == (:silent, 0, 1, 0) }
+    _ = press(60)
+    _ = ask("a", [0x03, 60])
+    expect press(62) == (1, 0xFF)
+  })
+}
+
+test "with upkeep off, a voice with failures doesn't need tuning until it's next turned on" {
+  after_one_failure(() => {
+    _ = ask("a", [0x08, 0, 0])
+    _ = ask("a", [0x0A, 0])
+    _ = ask("a", [0x03, 70])
+    wait(5s)
+    expect tuning_of(0) == (:silent, 0, 2, 1)
+    _ = ask("a", [0x0A, 100])
+    expect tuning_of(0).1 == 1
+  })
+}
+
 test "frames are answered in order, however they're split" {
   with_board(1, () => {
     status = frame(ask("a", [0x01]))
