@@ -259,12 +259,12 @@ pub fn Board.press(edit self, note: Note, caller: Caller) -> Assignment? {
   }
 
   // No note at all is cut off while a working voice has none, unless upkeep is on and that voice is
-  // being calibrated or has failures.
+  // being calibrated, or has failures and is due to be tried again.
   claim if result is some(given) and (old @voices)[given.voice].note() is some(other) {
     other == note or every voice in old @voices {
       voice.is_sounding()
         or voice.is_retired()
-        or (@upkeep.step > 0 and (voice.is_calibrating() or voice.failures > 0))
+        or (@upkeep.step > 0 and voice.needs_tuning(@upkeep) and (voice.is_calibrating() or voice.failures > 0))
     }
   }
 

@@ -233,7 +233,8 @@ type Technician {
 fn Technician.needs_tuning(self, index: Int, voices: [Voice]) -> Bool {
   tuning = @tunings[index]
   is_recent = tuning.tuned_at is some(warmth) and @warmth < warmth + @step
-  not voices[index].is_retired() and (tuning.is_asked_for or (@step != 0 and not is_recent))
+  is_stale = @step != 0 and (not is_recent or voices[index].failures != 0)
+  not voices[index].is_retired() and (tuning.is_asked_for or is_stale)
 }
 
 // Follows one event or request, and checks the board afterward.

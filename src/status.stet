@@ -34,6 +34,13 @@ pub fn Status.of(simulator: Simulator) -> Status {
     result.voices[i].needs_tuning == voice.needs_tuning(simulator.board.upkeep)
   }
 
+  // With upkeep on, no voice that has failed is left looking as if it needed nothing.
+  claim if simulator.board.upkeep.step > 0 {
+    every i, voice in simulator.board.voices {
+      voice.failures == 0 or result.voices[i].state is :retired or result.voices[i].needs_tuning
+    }
+  }
+
   Status {
     warmth: simulator.board.upkeep.warmth,
     is_pedal_down: simulator.board.is_pedal_down(),
