@@ -29,6 +29,7 @@
 12. An auditioned note is released, sustained and let go just as a pressed one is.
 13. A refused audition changes nothing.
 14. A held or sustained note never moves to another voice.
+15. With upkeep on, every voice with failures is retired or shows that it needs tuning.
 
 ## Other rules
 
@@ -49,8 +50,7 @@
 - The pedal doesn't catch a note that's already fading.
 - Of the voices that need tuning, the one that has been silent longest goes first, whether it's
   stale or was asked for. A request doesn't move a voice that's waiting, or restart its calibration.
-- A new step doesn't clear a voice's failures. If the voice no longer needs tuning it isn't retried,
-  and upkeep goes on ranking it as one with failures until it's next tuned.
+- A new step doesn't clear a voice's failures, even if it turns upkeep off.
 - A watcher isn't told of a calibration that leaves every voice record as it was, as when a tuned
   voice is stale again as it finishes, and starts over at once.
 - A voice takes notes until it's retired, even if it has failed a calibration.

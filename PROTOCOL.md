@@ -103,6 +103,8 @@ frame `00 02 0A 0A` turns upkeep on with a step of 10, and `00 02 0A 00` turns i
 A voice's *tuned warmth* is the warmth, as STATUS gives it, at which its last successful calibration
 began, or FF if there's been none. It's recorded with upkeep off too. With upkeep on, a voice that
 isn't retired is *stale* if it has no tuned warmth, or if the warmth is at least the step above it.
+So is one that has failures, whatever its tuned warmth, and it's retried until it's tuned or retired.
+With upkeep off, nothing is stale.
 
 - A voice needs tuning exactly when it's stale or a caller's request for it stands. It goes stale on
   time even if nobody sends anything, and watchers are sent CHANGED.

@@ -67,7 +67,8 @@ or sustained on another. If this note is only fading on another voice, that one 
 ## Keeping it in tune
 
 A table goes out of date as the board warms up. With *upkeep* on, the board tunes each voice that
-has never been tuned, and tunes it again whenever the warmth has risen by the *step* that you give:
+has never been tuned or has failed since, and tunes it again whenever the warmth has risen by the
+*step* that you give:
 
 ```python
 ask(0x0A, 10)  # SET_UPKEEP: tune again after each 10 points of warmth. 0 turns it off.
@@ -111,7 +112,7 @@ whatever the counter reads.
   cuts off no held or sustained note while a voice is silent, calibrating or fading, and no held
   note while one is sustained.
 - A press cuts off no note at all while a voice is silent or calibrating. The exception is with
-  upkeep on, when it may pass over a voice that's calibrating or has failures.
+  upkeep on, when it may pass over a voice that's calibrating, or has failures and is due a retry.
 - With upkeep on, a new note takes a silent voice with no failures that doesn't need tuning, if
   there is one. It doesn't take the spared voice while another is fading, or is silent with no
   failures. The rest of the order, and keeping track of which key came up first, are only tested.
@@ -139,6 +140,7 @@ src/simulator.stet, src/commands.stet and src/status.stet.
   silent voice needs tuning. That the server wakes for the end of the wait is only tested.
 - The status shows that a voice needs tuning exactly when it's stale or a request to tune it stands,
   and gives the warmth that staleness goes by. That this warmth rises on time is only tested.
+- With upkeep on, the status shows every voice with failures as retired or as needing tuning.
 - A reading only reaches the calibration that it was taken for. That the counter reads the right
   oscillator, and reads it well, is only tested.
 - No calibration goes on after its oscillator is broken or repaired. That the next one sees the new

@@ -264,7 +264,9 @@ pub fn Board.press(edit self, note: Note, caller: Caller) -> Assignment? {
     other == note or every voice in old @voices {
       voice.is_sounding()
         or voice.is_retired()
-        or (@upkeep.step > 0 and voice.needs_tuning(@upkeep) and (voice.is_calibrating() or voice.failures > 0))
+        or (@upkeep.step > 0
+          and voice.needs_tuning(@upkeep)
+          and (voice.is_calibrating() or voice.failures > 0))
     }
   }
 

@@ -57,14 +57,16 @@ pub fn Voice.is_retired(self) -> Bool { @activity is :retired }
 fn Voice.is_stale(self, upkeep: Upkeep) -> Bool {
   if not upkeep.is_on() or @is_retired() { return false }
   tuned_warmth = @tuned_warmth else return true
-  upkeep.warmth - tuned_warmth >= upkeep.step
+  @failures > 0 or upkeep.warmth - tuned_warmth >= upkeep.step
 }
 
 pub fn Voice.needs_tuning(self, upkeep: Upkeep) -> Bool {
   // The board's claims rest on this meaning of "needs tuning".
   claim if upkeep.step == 0 or @activity is :retired {
     result == @is_requested
-  } else if @tuned_warmth is some(tuned) and upkeep.warmth < tuned + upkeep.step {
+  } else if @failures == 0
+      and @tuned_warmth is some(tuned)
+      and upkeep.warmth < tuned + upkeep.step {
     result == @is_requested
   } else {
     result
