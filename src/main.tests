@@ -974,6 +974,53 @@ test "with upkeep off, a voice with failures doesn't need tuning until it's next
   })
 }
 
+// An editor that fetches voice 0's table at each CHANGED. It stops at the first frame after `end`.
+fn watch_tables(end: MonotonicTime) -> Set<List<u8>> {
+  socket = net.connect("127.0.0.1", 8090)
+  var editor = listener.wrap_outgoing(socket.id(), 1m), tables = Set<List<u8>>()
+  _ = ask_quickly(edit editor, [0x09])
+  while Clock.monotonic() < end {
+    body = receive(edit editor)
+    if body[0] == 0xC1 { editor.send(frame([0x05, 0])) } else { tables.add(body) }
+  }
+
+  tables
+}
+
+fn poll_tables_with_upkeep(end: MonotonicTime) -> Set<List<u8>> {
+  socket = net.connect("127.0.0.1", 8090)
+  var poller = listener.wrap_outgoing(socket.id(), 1s), tables = Set<List<u8>>()
+  _ = ask_quickly(edit poller, [0x0A, 1])
+  while Clock.monotonic() < end {
+    tables.add(ask_quickly(edit poller, [0x05, 0]))
+    wait(20ms)
+  }
+
+  tables
+}
+
+test "a watcher gets every table, even of a voice that starts over each time that it finishes" {
+  with_options("--voices 1 --warm-up 15s", () => {
+    end = Clock.monotonic() + 10s
+    (watched, polled) = tasks.all(() => watch_tables(end), () => poll_tables_with_upkeep(end))
+    expect polled.size >= 10 and polled.difference(watched).size == 0
+  })
+}
+
+test "a watcher is told of a success that changes no record, table or tuned warmth" {
+  from_power_on("--voices 1 --warm-up 10h", on => {
+    _ = ask("a", [0x0A, 1])
+    wait_until(on + 178s)
+    _ = ask("a", [0x06])
+    wait_until(on + 180s)  // The warmth reaches 1 during the next calibration.
+    corrections = ask("a", [0x05, 0])
+    _ = ask("a", [0x06])
+    _ = write_bytes("editor", frame([0x09]), 1s)
+    expect changes("editor", 1s) == [[:calibrating]]
+    expect ask("a", [0x05, 0]) == corrections and ask("a", [0x0B]) == [0x8A, 1, 1, 1, 0]
+  })
+}
+
 test "frames are answered in order, however they're split" {
   with_board(1, () => {
     status = frame(ask("a", [0x01]))
