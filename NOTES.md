@@ -51,8 +51,6 @@
 - Of the voices that need tuning, the one that has been silent longest goes first, whether it's
   stale or was asked for. A request doesn't move a voice that's waiting, or restart its calibration.
 - A new step doesn't clear a voice's failures, even if it turns upkeep off.
-- A watcher isn't told of a calibration that leaves every voice record as it was, as when a tuned
-  voice is stale again as it finishes, and starts over at once.
 - A voice takes notes until it's retired, even if it has failed a calibration.
 - The frames and the oscillators' tolerances are this program's own, and not a real board's.
 - An untuned oscillator is up to 40 cents out at middle C and 1% out in scale, and goes flat at the

@@ -81,9 +81,10 @@ are, even if it's broken. Notes, the pedal and fades work as usual. When the wai
 starts by itself, in the usual order, and watchers are sent CHANGED.
 
 After WATCHING, the server sends CHANGED at once, and again whenever anything but warmth or a pitch
-error changes. It isn't a reply, and may come between any two frames. Changes that come faster than
-they can be sent are merged, so you may miss a brief state but you always get the latest. To follow
-drift, poll with GET_STATUS.
+error changes. It's also sent whenever a calibration succeeds, even if every voice record is as it
+was, so fetching tables at each CHANGED keeps them up to date. It isn't a reply, and may come between
+any two frames. Changes that come faster than they can be sent are merged, so you may miss a brief
+state but you always get the latest. To follow drift, poll with GET_STATUS.
 
 The server closes the connection after GOODBYE. A request is malformed if its kind is unknown, its
 size is wrong, or a field is outside the range given here. A caller may stay silent between frames

@@ -181,6 +181,7 @@ drop its connection 190 s after it misses a frame. That it's then dropped is onl
   over 10 s on a frame or is dropped for not reading. So it does when its machine vanishes. The
   gate checks the 190 s limit that the system is given, but waiting for the drop takes minutes, so
   only `slow/vanish.py tmp/main` does that, on Linux and outside the gate.
+- Watchers are told of every successful calibration, and so of every new table, but not of drift.
 - The frames, watching, callers that act at once, a full server and shutdown.
 
 Indexes and arithmetic that aren't proved safe are checked at run time.

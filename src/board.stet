@@ -17,6 +17,7 @@ pub type Board {
   pub readonly uptime: Duration = 0s,
   pub readonly tuning_starts: Duration,  // the uptime that calibration waits for
   pub readonly upkeep: Upkeep = Upkeep {},
+  pub readonly successes: Int = 0,  // calibrations that have succeeded, on any voice
   release_time: Duration,
   changes: Int = 0,  // the source of each voice's `since`
 }
@@ -134,6 +135,13 @@ pub type Board {
           and @voices[i].activity is :silent
           and @voices[i].outcome is :tuned)
     }
+  }
+
+  // So whoever follows the count of successes misses no new table.
+  claim every method except [record_reading] { @successes == old @successes }
+  claim every method {
+    @successes > old @successes
+      or every i, was in old @voices { @voices[i].corrections == was.corrections }
   }
 
   // Only a reading can change a table, count for or against a voice, or settle a request.
@@ -623,6 +631,11 @@ pub fn Board.record_reading(edit self, index: Size, reading: PitchError?) {
     if search.after(reading) is :finished(_) { not @voices[index].is_requested }
   }
 
+  // Every success is counted, even one that finds the same table again.
+  claim if (old @voices)[index].activity is :calibrating(search) {
+    @successes == old @successes + if search.after(reading) is :finished(_) { 1 } else { 0 }
+  }
+
   // Failures are counted since the last success, and only a calibration that fails adds one.
   claim if (old @voices)[index].activity is :calibrating(search) {
     @voices[index].failures == match search.after(reading) {
@@ -643,6 +656,7 @@ pub fn Board.record_reading(edit self, index: Size, reading: PitchError?) {
       voice.failures = 0
       voice.is_requested = false
       begin(edit voice, :silent, edit @changes)
+      @successes += 1
     }
     :failed(reason) => {
       voice.outcome = :failed(reason)

@@ -14,6 +14,7 @@ pub type State {
   powered_on: MonotonicTime,
   callers_seen: Int = 0,
   announced: Status,  // the status without its drift, as of `revision`
+  announced_successes: Int = 0,
   revision: Int = 0,
 }
 
@@ -34,13 +35,16 @@ pub fn change<R: Owned>(action: pure fn(edit Simulator) -> R) -> R {
 
 fn State.announce(edit self, edit tx: Tx) {
   latest = Status.of(@simulator).without_drift()
-  if latest == @announced { return }
+  successes = @simulator.board.successes  // The status has no tables, so it may not show a new one.
+  if latest == @announced and successes == @announced_successes { return }
   @announced = latest
+  @announced_successes = successes
   @revision += 1
   tx.wake_all(board_changed)
 }
 
-// This goes up, and `board_changed` is woken, whenever the status changes in more than its drift.
+// This goes up, and `board_changed` is woken, whenever a calibration succeeds or the status changes
+// in more than its drift.
 pub fn revision() -> Int { shared_state.read(Shared, state => state.revision) }
 
 pub fn revision_and_status() -> (Int, Status) {
