@@ -2,11 +2,7 @@
 
 ## Open questions
 
-- What should AUDITION do if its note is sounding on another voice? The ticket doesn't say, and
-  rule 3 forbids playing it on both. If the note is held or sustained there, the audition gets
-  REFUSED 4, since rules 4 and 11 forbid cutting it off. If it's only fading there, that voice falls
-  silent at once and the audition goes ahead, so that one test note can be tried on each voice in
-  turn. Should a held or sustained note move too? Or should a fading one be refused as well?
+None.
 
 ## Rules that must always hold
 
@@ -20,8 +16,8 @@
    leaving never ends a note or lifts a pedal that a remaining caller holds.
 7. At every warm-up, a healthy voice plays all 128 notes within three cents when its calibration
    finishes.
-8. A request for tuning is never lost, even if it's made during a fast warm-up's wait, or upkeep's
-   step changes.
+8. Once its caller has received TUNING, a request for tuning is never lost, even if it's made during
+   a fast warm-up's wait, or upkeep's step changes. A caller who closes sooner may lose it.
 9. A stale voice always shows that it needs tuning. So with upkeep on, a healthy voice that doesn't
    show it plays every note within three cents, plus 0.4 of a cent times the step.
 10. No voice is calibrated unless it's stale or a caller asked.
@@ -42,7 +38,10 @@
   fading, on a voice that needs tuning, moves to a silent voice that has no failures and doesn't
   need tuning, if there is one. The voice that it leaves falls silent at once.
 - Presses and auditions aren't counted, so one release ends a note.
-- A voice isn't busy for its own note: auditioning that there presses it again, for the new caller.
+- A voice isn't busy for its own note: auditioning that there presses it again, and the caller joins
+  any who are holding it.
+- An audition of a note that's held or sustained on another voice gets REFUSED 4. If it's only
+  fading there, that voice falls silent at once and the audition goes ahead.
 - An audition of a missing or retired voice gets REFUSED 2 or 3, even if its note is held elsewhere.
 - Among silent voices that rank the same, a note takes the one that has been silent longest. Among
   fading, sustained or held notes that do, it cuts off the one whose key moved longest ago.

@@ -74,6 +74,9 @@ it's silent. A calibration that fails or is interrupted is tried again, and a th
 the voice. A healthy voice takes under two seconds, but an unstable one can take three for each try.
 Tuning is over when no voice record says that it's needed.
 
+A request for tuning is sure to stand once you've received its TUNING. If you close the connection
+sooner, you may lose it.
+
 With a `--warm-up` of under 15 s, no calibration starts until the board has been on for 10 s, or for
 ten times the warm-up if that's sooner. TUNING still comes at once during that wait. A voice that it
 marks needs tuning but isn't calibrating, and its table, failures and last calibration stay as they

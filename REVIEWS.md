@@ -96,3 +96,8 @@ Each of these was seen on the real build, and could hurt a user. The six above s
     failure, repair it, send SET_UPKEEP 100 and release 70. After 5 s, press and release 60, and
     press 62. That cuts off 60 on voice 1, while voice 0 is healthy, silent and doesn't need tuning.
     NOTES.md says that a new step doesn't clear failures.
+
+## What the owner decided
+
+Cases 1, 4, 6, 11 and 13 were faults, and have been mended. Cases 2 and 10 are now rules in
+NOTES.md. The others stay as they are.
