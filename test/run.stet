@@ -57,6 +57,29 @@ fn check_crowd(port: net.Port) {
   }
 }
 
+// Many callers hold the pedal and the same note on every voice, and then all but the first leave.
+fn check_sharing(port: net.Port) {
+  sockets = List.filled_by(300, _ => net.connect("127.0.0.1", port))
+  for socket in sockets {
+    var caller = listener.wrap_outgoing(socket.id(), 30s)
+    _ = ask(edit caller, [0x04, 1])
+    for note in 0..voice_count { _ = ask(edit caller, [0x02, u8(note)]) }
+  }
+
+  for socket in sockets[1..] {
+    var caller = listener.wrap_outgoing(socket.id(), 30s)
+    _ = ask(edit caller, [0x7F])
+    _ = caller.read_exact(1) catch :closed { continue }
+    panic("the connection went on after a malformed frame")
+  }
+
+  var first = listener.wrap_outgoing(sockets[0].id(), 30s)
+  status = ask(edit first, [0x01])
+  if status[2] != 1 or status[4..].chunks(record_size).any(record => record[0] != 1) {
+    panic("the callers that left let go of another's notes or pedal")
+  }
+}
+
 fn check_nothing_hangs(port: net.Port) {
   socket = net.connect("127.0.0.1", port)
   var editor = listener.wrap_outgoing(socket.id(), 30s)
@@ -167,6 +190,8 @@ fn main() {
     check_tuning(port)
     check_crowd(port)
     check_pipelining(port)
+    check_nothing_hangs(port)
+    check_sharing(port)
     check_nothing_hangs(port)
     check_auditions(port)
     check_nothing_hangs(port)
