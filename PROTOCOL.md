@@ -85,9 +85,9 @@ starts by itself, in the usual order, and watchers are sent CHANGED.
 
 After WATCHING, the server sends CHANGED at once, and again whenever anything but warmth or a pitch
 error changes. It's also sent whenever a calibration succeeds, even if every voice record is as it
-was, so fetching tables at each CHANGED keeps them up to date. It isn't a reply, and may come between
-any two frames. Changes that come faster than they can be sent are merged, so you may miss a brief
-state but you always get the latest. To follow drift, poll with GET_STATUS.
+was, so fetching tables at each CHANGED keeps them up to date. It isn't a reply, and may come
+between any two frames. Changes that come faster than they can be sent are merged, so you may miss a
+brief state but you always get the latest. To follow drift, poll with GET_STATUS.
 
 The server closes the connection after GOODBYE. A request is malformed if its kind is unknown, its
 size is wrong, or a field is outside the range given here. A caller may stay silent between frames
@@ -107,8 +107,8 @@ frame `00 02 0A 0A` turns upkeep on with a step of 10, and `00 02 0A 00` turns i
 A voice's *tuned warmth* is the warmth, as STATUS gives it, at which its last successful calibration
 began, or FF if there's been none. It's recorded with upkeep off too. With upkeep on, a voice that
 isn't retired is *stale* if it has no tuned warmth, or if the warmth is at least the step above it.
-So is one that has failures, whatever its tuned warmth, and it's retried until it's tuned or retired.
-With upkeep off, nothing is stale.
+So is one that has failures, whatever its tuned warmth, and it's retried until it's tuned or
+retired. With upkeep off, nothing is stale.
 
 - A voice needs tuning exactly when it's stale or a caller's request for it stands. It goes stale on
   time even if nobody sends anything, and watchers are sent CHANGED.
@@ -127,8 +127,8 @@ silent longest. The voice that it leaves falls silent at once, and is tuned in i
 names nothing as cut off. In every other case, a note that's still sounding keeps its voice.
 
 With upkeep on, the board also *spares* one voice: the one being calibrated or, if there's none, the
-one whose key came up first among fading voices that need tuning. That doesn't keep the voice's own
-note from it. A note that isn't sounding takes the first of these:
+one whose key came up first among fading voices that need tuning. Its own note can still be pressed
+there. A note that isn't sounding takes the first of these:
 
 1. A silent voice with no failures. First come those that don't need tuning, then those with a tuned
    warmth, and then the rest.

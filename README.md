@@ -67,8 +67,8 @@ or sustained on another. If this note is only fading on another voice, that one 
 ## Keeping it in tune
 
 A table goes out of date as the board warms up. With *upkeep* on, the board tunes each voice that
-has never been tuned or has failed since, and tunes it again whenever the warmth has risen by the
-*step* that you give:
+has never been tuned, and retries any that fails. It tunes each again whenever the warmth has risen
+by the *step* that you give:
 
 ```python
 ask(0x0A, 10)  # SET_UPKEEP: tune again after each 10 points of warmth. 0 turns it off.

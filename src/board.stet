@@ -238,7 +238,7 @@ pub fn Board.press(edit self, note: Note, caller: Caller) -> Assignment? {
   claim (result is none) == (old @voices).all(voice => voice.is_retired())
   claim if result is none { self == old self }
 
-  // The note is held on the voice that's reported.
+  // The note is held on the voice that's reported, and leaves any other where it was fading.
   claim if result is some(given) {
     given.voice < @voices.size
       and was_pressed((old @voices)[given.voice], @voices[given.voice], note, caller)
