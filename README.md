@@ -5,7 +5,8 @@ written before the hardware arrives. Each oscillator follows its control number 
 drifts as it warms up. Callers press and release notes, use the sustain pedal and request tuning.
 The board measures its silent voices against a counter while the others play, builds their
 correction tables, retires the hopeless ones, and reports each note's voice and pitch error. It
-makes no audio, and saves nothing.
+starts untuned, makes no audio, and saves nothing. Its frames and its oscillators' tolerances are
+this program's own, and not a real board's.
 
 [PROTOCOL.md](PROTOCOL.md) has the frames, and [NOTES.md](NOTES.md) has the rules.
 
