@@ -11,9 +11,13 @@ import server/scenarios {
 
 with scenarios
 
+const listen = "--listen 127.0.0.1:8090"
+
 fn with_options(options: Str, scene: fn()) {
-  scenarios.run(main, settings: ["--listen", "127.0.0.1:8090"] + options.words().list(), scene)
+  scenarios.run(main, settings: "{listen} {options}".words().list(), scene)
 }
+
+fn restart_with(options: Str) { start("{listen} {options}".words().map(word => copy word)) }
 
 fn with_board(voices: Int, scene: fn()) { with_options("--voices {voices}", scene) }
 
@@ -27,17 +31,72 @@ fn ask(connection: Str, request: [u8]) -> List<u8> {
   reply[2..]
 }
 
-// These are in the order of their codes.
+// The cases of these three are in the order of their codes.
 type VoiceState = silent | held | fading | sustained | calibrating | retired
+type LastCalibration = untried | tuned | interrupted | no_signal | out_of_range | unsteady
+type Condition = healthy | dead | stuck | unstable
 
-// The voice records of a STATUS.
-fn records(status: [u8]) -> List<List<u8>> { status[4..].chunks(10).map(record => copy record) }
-
-fn states() -> List<VoiceState> {
-  records(ask("observer", [0x01])).map(record => VoiceState.all[record[0]])
+// The fields of a voice record that say how far its tuning has got.
+data Tuning {
+  state: VoiceState = :silent,
+  is_needed: Bool = false,
+  last: LastCalibration = :untried,
+  failures: u8 = 0,
 }
 
-fn signed_at(bytes: [u8], at: Int) -> Int { i32.wrap(bytes.be32(at) else panic("it's too short")) }
+const awaiting_first_try: Tuning = Tuning { is_needed: true }
+const awaiting_retry_as_dead: Tuning = Tuning { is_needed: true, last: :no_signal, failures: 1 }
+const tuned: Tuning = Tuning { last: :tuned }
+const retired_as_dead: Tuning = Tuning { state: :retired, last: :no_signal, failures: 3 }
+
+data VoiceRecord { note: u8?, pitch_error: Int?, tuning: Tuning, condition: Condition }
+
+fn VoiceRecord.state(self) -> VoiceState { @tuning.state }
+
+// The voice records of a STATUS or a CHANGED.
+fn records(status: [u8]) -> List<VoiceRecord> {
+  status[4..].chunks(10).map(bytes => {
+    [state, note, _, _, _, _, needs_tuning, last, failures, condition] =
+      bytes else panic("a voice record has ten bytes")
+    expect needs_tuning <= 1
+    VoiceRecord {
+      note: optional_note(note),
+      pitch_error: optional_error(bytes[2..6]),
+      tuning: Tuning {
+        state: VoiceState.all[state],
+        is_needed: needs_tuning == 1,
+        last: LastCalibration.all[last],
+        failures,
+      },
+      condition: Condition.all[condition],
+    }
+  })
+}
+
+fn optional_note(byte: u8) -> u8? {
+  if byte == 0xFF { none } else { byte }
+}
+
+fn optional_error(bytes: [u8]) -> Int? {
+  bits = bytes.be32(0) else panic("a pitch error has four bytes")
+  if bits == 0x8000_0000 { none } else { Int(i32.wrap(bits)) }
+}
+
+// The pitch error in a PRESSED, of a note that can be heard.
+fn error_in(pressed: [u8]) -> Int { optional_error(pressed[4..]) else panic("it has no pitch") }
+
+fn voice_records() -> List<VoiceRecord> { records(ask("observer", [0x01])) }
+
+fn states() -> List<VoiceState> { voice_records().map(record => record.state()) }
+
+// Each voice's state and note.
+fn sounds() -> List<(VoiceState, u8?)> {
+  voice_records().map(record => (record.state(), record.note))
+}
+
+fn tunings() -> List<Tuning> { voice_records().map(record => record.tuning) }
+
+fn tuning_of(voice: Int) -> Tuning { tunings()[voice] }
 
 test "a new board is cold and silent" {
   with_board(1, () => {
@@ -47,26 +106,26 @@ test "a new board is cold and silent" {
 
 test "a note's pitch error is reported when it's pressed, and as it drifts" {
   with_board(1, () => {
-    cold = signed_at(ask("a", [0x02, 60]), 4)
+    cold = error_in(ask("a", [0x02, 60]))
     expect 0 < cold.abs() <= 4000
     wait(5m)
     status = ask("a", [0x01])
     expect status[..6] == [0x81, 63, 0, 1, 1, 60]
-    expect 300 < signed_at(status, 6) - cold < 1600
+    expect records(status)[0].pitch_error is some(warm) and 300 < warm - cold < 1600
   })
 }
 
 test "--warm-up and --seed reach the board" {
-  scenarios.run(main, settings: ["--listen", "127.0.0.1:8090", "--warm-up", "1m"], () => {
+  with_options("--warm-up 1m", () => {
     wait(1m)
     expect ask("a", [0x01])[1] == 63
 
     // Each board has settled by the time that it's played, so only its parts can differ.
     errors = ["1", "1", "2"].map(seed => {
       close("a")
-      start(["--listen", "127.0.0.1:8090", "--warm-up", "1ms", "--seed", seed])
+      restart_with("--warm-up 1ms --seed {seed}")
       wait(1s)
-      signed_at(ask("a", [0x02, 60]), 4)
+      error_in(ask("a", [0x02, 60]))
     })
 
     expect errors[0] == errors[1] and errors[0] != errors[2]
@@ -111,7 +170,7 @@ test "the pedal sustains a released note" {
 }
 
 test "a fade takes as long as --release says" {
-  scenarios.run(main, settings: ["--listen", "127.0.0.1:8090", "--release", "3s"], () => {
+  with_options("--release 3s", () => {
     _ = ask("a", [0x02, 60])
     _ = ask("a", [0x03, 60])
     wait(2800ms)
@@ -250,19 +309,19 @@ test "an untuned voice's table has a perfect oscillator's control numbers" {
 
 test "silent voices are tuned while a note plays, and its voice is tuned after it ends" {
   with_board(2, () => {
-    expect signed_at(ask("a", [0x02, 120]), 4).abs() > 300
+    expect error_in(ask("a", [0x02, 120])).abs() > 300
     untuned = ask("a", [0x05, 0])
     expect ask("b", [0x06]) == [0x86, 2]
     expect states() == [:held, :calibrating]
     wait(5s)
-    expect records(ask("b", [0x01])).map(record => (record[6], record[7])) == [(1, 0), (0, 1)]
+    expect tunings() == [Tuning { state: :held, is_needed: true }, tuned]
     expect ask("a", [0x05, 0]) == untuned
 
     _ = ask("a", [0x03, 120])
     wait(3s)
     expect ask("a", [0x05, 0]) != untuned
-    expect signed_at(ask("a", [0x02, 119]), 4).abs() <= 300
-    expect signed_at(ask("a", [0x02, 120]), 4).abs() <= 300
+    expect error_in(ask("a", [0x02, 119])).abs() <= 300
+    expect error_in(ask("a", [0x02, 120])).abs() <= 300
   })
 }
 
@@ -271,28 +330,27 @@ fn play_each_voice(voices: Int) -> List<Int> {
   List.filled_by(voices, voice => {
     pressed = ask("a", [0x02, 60])
     expect Int(pressed[2]) == voice
-    expect records(ask("a", [0x01]))[voice][2..6] == pressed[4..]
+    expect voice_records()[voice].pitch_error == error_in(pressed)
     _ = ask("a", [0x03, 60])
     wait(500ms)
-    signed_at(pressed, 4)
+    error_in(pressed)
   })
 }
 
 test "each of 64 voices reports its own oscillator's error, and gets a table that cancels it" {
-  settings: List<Text> = ["--listen", "127.0.0.1:8090", "--voices", "64", "--warm-up", "1ms"]
-  scenarios.run(main, settings: settings, () => {
+  with_options("--voices 64 --warm-up 1ms", () => {
     wait(1s)
     untuned = play_each_voice(64)
     expect Set.of(untuned).size > 60
     _ = ask("a", [0x06])
     wait(2s * 64)
-    for voice, tuned in play_each_voice(64) {
-      expect tuned.abs() <= 110  // That's a cent, and the counter's own error.
+    for voice, error in play_each_voice(64) {
+      expect error.abs() <= 110  // That's a cent, and the counter's own error.
 
       // A control number is worth a quarter of a cent, give or take the oscillator's scale.
       control = ask("a", [0x05, u8(voice)]).be16(12) else panic("it's too short")
       correction = (Int(control) - 30_400) * 25
-      expect (untuned[voice] + correction - tuned).abs() <= 1 + correction.abs() / 75
+      expect (untuned[voice] + correction - error).abs() <= 1 + correction.abs() / 75
     }
   })
 }
@@ -328,7 +386,7 @@ test "the status says why a voice was retired, and a board with none left refuse
     _ = ask("a", [0x08, 0, condition])
     _ = ask("a", [0x06])
     wait(20s)
-    expect records(ask("a", [0x01])) == [[5, 0xFF, 0x80, 0, 0, 0, 0, condition + 2, 3, condition]]
+    expect ask("a", [0x01])[4..] == [5, 0xFF, 0x80, 0, 0, 0, 0, condition + 2, 3, condition]
 
     _ = ask("a", [0x08, 0, 0])
     expect ask("a", [0x07, 0]) == [0xFE, 3]
@@ -347,10 +405,14 @@ test "a repair interrupts just its own voice's calibration, and the next voice t
     expect states() == [:calibrating, :silent]
 
     _ = ask("a", [0x08, 0, 0])
-    expect records(ask("a", [0x01]))[0][6..] == [1, 2, 0, 0]
+    repaired = voice_records()[0]
+    expect repaired.tuning == Tuning { is_needed: true, last: :interrupted }
+    expect repaired.condition is :healthy
     expect states() == [:silent, :calibrating]
     wait(4s)
-    for record in records(ask("a", [0x01])) { expect record[6..] == [0, 1, 0, 0] }
+    for record in voice_records() {
+      expect record.tuning == tuned and record.condition is :healthy
+    }
   })
 }
 
@@ -362,7 +424,7 @@ fn changes(connection: Str, time: Duration) -> List<List<VoiceState>> {
     size = reader.be16()
     body = reader.bytes(size)
     expect body[0] == 0xC1
-    seen.push(records(body).map(record => VoiceState.all[record[0]]))
+    seen.push(records(body).map(record => record.state()))
   }
 
   seen
@@ -404,12 +466,6 @@ fn from_power_on(options: Str, scene: fn(MonotonicTime)) {
 
 fn wait_until(time: MonotonicTime) { wait(time - Clock.monotonic()) }
 
-// The voice's state, whether it needs tuning, its last calibration and its failures.
-fn tuning_of(voice: Int) -> (VoiceState, u8, u8, u8) {
-  record = records(ask("observer", [0x01]))[voice]
-  (VoiceState.all[record[0]], record[6], record[7], record[8])
-}
-
 test "a voice that's repaired during the wait is tuned, with no failures" {
   from_power_on("--voices 1 --warm-up 3s --seed 6", on => {
     _ = ask("a", [0x08, 0, 1])
@@ -417,9 +473,9 @@ test "a voice that's repaired during the wait is tuned, with no failures" {
     wait_until(on + 1100ms)
     _ = ask("a", [0x08, 0, 0])
     wait_until(on + 9900ms)
-    expect tuning_of(0) == (:silent, 1, 0, 0)
+    expect tuning_of(0) == awaiting_first_try
     wait_until(on + 12s)
-    expect tuning_of(0) == (:silent, 0, 1, 0)
+    expect tuning_of(0) == tuned
   })
 }
 
@@ -431,8 +487,8 @@ test "tuning starts by itself when the wait ends, and a watcher is told" {
     expect changes("editor", on + 9990ms - Clock.monotonic()).is_empty()
     expect changes("editor", 20ms) == [[:calibrating]]
     expect changes("editor", on + 12s - Clock.monotonic()) == [[:silent]]
-    expect tuning_of(0) == (:silent, 0, 1, 0)
-    for note in 0..128 { expect signed_at(ask("a", [0x02, u8(note)]), 4).abs() <= 300 }
+    expect tuning_of(0) == tuned
+    for note in 0..128 { expect error_in(ask("a", [0x02, u8(note)])).abs() <= 300 }
   })
 }
 
@@ -442,12 +498,12 @@ test "a note that's pressed during the wait keeps its voice, which is tuned afte
     wait_until(on + 1s)
     expect ask("a", [0x02, 60])[..4] == [0x82, 60, 0, 0xFF]
     wait_until(on + 13s)
-    expect tuning_of(1) == (:silent, 0, 1, 0)
-    expect tuning_of(0) == (:held, 1, 0, 0)
+    expect tuning_of(1) == tuned
+    expect tuning_of(0) == Tuning { state: :held, is_needed: true }
     expect ask("a", [0x05, 0]) == untuned_table(0)
     expect ask("a", [0x03, 60]) == [0x83, 60, 0]
     wait_until(on + 16s)
-    expect tuning_of(0) == (:silent, 0, 1, 0)
+    expect tuning_of(0) == tuned
   })
 }
 
@@ -471,7 +527,7 @@ test "a warm-up of 15 s or more has no wait" {
 test "a warm-up of just under 15 s has a wait" {
   with_options("--warm-up 14999ms", () => {
     expect ask("a", [0x06]) == [0x86, 8]
-    for voice in 0..8 { expect tuning_of(voice) == (:silent, 1, 0, 0) }
+    for voice in 0..8 { expect tuning_of(voice) == awaiting_first_try }
   })
 }
 
@@ -480,9 +536,9 @@ test "a dead voice has no failures during the wait, and is retired after it" {
     _ = ask("a", [0x08, 0, 1])
     _ = ask("a", [0x06])
     wait_until(on + 9900ms)
-    expect tuning_of(0) == (:silent, 1, 0, 0)
+    expect tuning_of(0) == awaiting_first_try
     wait_until(on + 12s)
-    expect tuning_of(0) == (:retired, 0, 3, 3)
+    expect tuning_of(0) == retired_as_dead
     expect ask("a", [0x05, 0]) == untuned_table(0)
   })
 }
@@ -497,7 +553,7 @@ test "requests that race during the wait outlast their callers, and are served i
 
     // Voice 0 played the note, so it has been silent for the shortest time.
     expect changes("editor", 7s).map(seen => seen.find(:calibrating)) == [1, 2, 0, none]
-    for voice in 0..3 { expect tuning_of(voice) == (:silent, 0, 1, 0) }
+    for voice in 0..3 { expect tuning_of(voice) == tuned }
   })
 }
 
@@ -514,7 +570,7 @@ test "a voice's tuned warmth is where its last successful calibration began" {
     _ = ask("a", [0x07, 1])
     _ = ask("a", [0x08, 1, 1])
     wait_until(on + 1m)
-    expect tuning_of(1) == (:retired, 0, 3, 3)
+    expect tuning_of(1) == retired_as_dead
     expect ask("a", [0x0B]) == [0x8A, 0, 63, 2, 0xFF, 10]
   })
 }
@@ -525,13 +581,13 @@ test "upkeep tunes a new board, and outlasts the caller that turned it on" {
     expect ask("a", [0x0B]) == [0x8A, 0, 0, 8] + never_tuned
     expect ask("a", [0x0A, 10]) == [0x8A, 10, 0, 8] + never_tuned
     expect states()[0] == :calibrating
-    expect records(ask("a", [0x01])).all(record => record[6] == 1)
+    expect tunings().all(tuning => tuning.is_needed)
     expect ask("a", [0x0A, 0x65]) == [0xFF, 1]
 
     wait_until(on + 16s)
     upkeep = ask("b", [0x0B])
     expect upkeep[1] == 10 and upkeep[4] == 0
-    for voice in 0..8 { expect tuning_of(voice) == (:silent, 0, 1, 0) }
+    for voice in 0..8 { expect tuning_of(voice) == tuned }
   })
 }
 
@@ -554,7 +610,7 @@ test "a voice goes stale on time while nobody sends anything, and a dead one is 
     corrections = ask("a", [0x05, 0])
     _ = ask("a", [0x08, 0, 1])
     wait_until(on + 23s)
-    expect tuning_of(0) == (:retired, 0, 3, 3)
+    expect tuning_of(0) == retired_as_dead
     expect ask("a", [0x05, 0]) == corrections and ask("a", [0x0B])[4] == 0x14
   })
 }
@@ -578,22 +634,23 @@ test "a held note's voice shows that it's stale, and is tuned once the note ends
     corrections = ask("a", [0x05, 0])
     expect ask("a", [0x0B])[4..] == [0, 2]
     wait_until(on + 9700ms)
-    expect tuning_of(0) == (:held, 1, 1, 0) and ask("a", [0x05, 0]) == corrections
+    expect tuning_of(0) == Tuning { state: :held, is_needed: true, last: :tuned }
+      and ask("a", [0x05, 0]) == corrections
     expect ask("a", [0x0B])[4..] == [0, 12]
     expect ask("a", [0x03, 60]) == [0x83, 60, 0]
     wait_until(on + 12500ms)
-    expect tuning_of(0) == (:silent, 0, 1, 0) and ask("a", [0x0B])[4] == 16
+    expect tuning_of(0) == tuned and ask("a", [0x0B])[4] == 16
   })
 }
 
 test "stale voices wait out a fast warm-up, and turning upkeep off leaves a request standing" {
   from_power_on("--voices 3 --warm-up 3s", on => {
     _ = ask("a", [0x0A, 5])
-    for voice in 0..3 { expect tuning_of(voice) == (:silent, 1, 0, 0) }
+    for voice in 0..3 { expect tuning_of(voice) == awaiting_first_try }
     expect ask("a", [0x07, 1]) == [0x86, 3]
     wait_until(on + 1s)
     _ = ask("a", [0x0A, 0])
-    expect records(ask("a", [0x01])).map(record => record[6]) == [0, 1, 0]
+    expect tunings().map(tuning => tuning.is_needed) == [false, true, false]
     wait_until(on + 12s)
     expect ask("a", [0x0B]) == [0x8A, 0, 0x62, 3, 0xFF, 0x60, 0xFF]
   })
@@ -604,7 +661,7 @@ test "turning upkeep off interrupts a calibration that nobody asked for" {
     _ = ask("a", [0x0A, 10])
     wait_until(on + 300ms)
     expect ask("a", [0x0A, 0]) == [0x8A, 0, 0, 1, 0xFF]
-    expect tuning_of(0) == (:silent, 0, 2, 0)
+    expect tuning_of(0) == Tuning { last: :interrupted }
     expect ask("a", [0x05, 0]) == untuned_table(0)
   })
 }
@@ -615,9 +672,9 @@ test "a request for a voice that upkeep is calibrating keeps that going when upk
     wait_until(on + 200ms)
     _ = ask("a", [0x07, 0])
     _ = ask("a", [0x0A, 0])
-    expect tuning_of(0) == (:calibrating, 1, 0, 0)
+    expect tuning_of(0) == Tuning { state: :calibrating, is_needed: true }
     wait_until(on + 2s)
-    expect tuning_of(0) == (:silent, 0, 1, 0)
+    expect tuning_of(0) == tuned
   })
 }
 
@@ -628,7 +685,7 @@ test "a request that races with changes of step is never lost" {
     for i in [0, 2, 3] { expect replies[i][..2] == [0x8A, requests[i][1]] }
     _ = ask("a", [0x0A, 0])
     wait(3s)
-    expect tuning_of(1) == (:silent, 0, 1, 0)
+    expect tuning_of(1) == tuned
     expect ask("a", [0x05, 0]) == untuned_table(0)
   })
 }
@@ -644,7 +701,7 @@ test "with upkeep on, notes take the tuned voice, the untuned, the fading, and t
     _ = ask("a", [0x08, 0, 1])
     _ = ask("a", [0x0A, 10])
     while states()[2] is not :calibrating {}
-    expect tuning_of(0) == (:silent, 1, 3, 1) and tuning_of(1) == (:silent, 0, 1, 0)
+    expect tuning_of(0) == awaiting_retry_as_dead and tuning_of(1) == tuned
 
     expect press(60) == (1, 0xFF) and press(62) == (3, 0xFF)
     _ = ask("a", [0x03, 60])
@@ -669,16 +726,11 @@ test "upkeep spares the first fading note's voice, but not at the cost of a sust
   })
 }
 
-// Each voice's state and note.
-fn sounds() -> List<(VoiceState, u8)> {
-  records(ask("observer", [0x01])).map(record => (VoiceState.all[record[0]], record[1]))
-}
-
 test "an audition holds its note on the voice that it names, until it's released" {
   with_options("", () => {
     expect ask("a", [0x0C, 60, 5])[..4] == [0x82, 60, 5, 0xFF]
     for voice, sound in sounds() {
-      expect sound == if voice == 5 { (:held, 60) } else { (:silent, 0xFF) }
+      expect sound == if voice == 5 { (:held, 60) } else { (:silent, none) }
     }
 
     expect press(62) == (0, 0xFF)
@@ -709,7 +761,7 @@ test "an audition of a busy or missing voice is refused, and a bad one is malfor
     _ = ask("a", [0x04, 1])
     _ = ask("a", [0x03, 60])
     expect ask("a", [0x0C, 62, 0]) == [0xFE, 4]
-    expect sounds() == [(:sustained, 60), (:silent, 0xFF)]
+    expect sounds() == [(:sustained, 60), (:silent, none)]
     expect ask("a", [0x0C, 62, 2]) == [0xFE, 2]
     expect ask("a", [0x0C, 0x80, 1]) == [0xFF, 1]
     expect ask("b", [0x0C, 62]) == [0xFF, 1]
@@ -721,14 +773,18 @@ test "an audition interrupts its voice's calibration, which is done again afterw
     _ = ask("a", [0x06])
     wait_until(on + 300ms)
     expect ask("a", [0x0C, 60, 0])[..4] == [0x82, 60, 0, 0xFF]
-    expect sounds() == [(:held, 60), (:calibrating, 0xFF)]
-    expect tuning_of(0) == (:held, 1, 2, 0) and ask("a", [0x05, 0]) == untuned_table(0)
+    expect sounds() == [(:held, 60), (:calibrating, none)]
+    expect tuning_of(0) == Tuning { state: :held, is_needed: true, last: :interrupted }
+      and ask("a", [0x05, 0]) == untuned_table(0)
     wait_until(on + 3s)
     _ = ask("a", [0x03, 60])
     wait_until(on + 6s)
-    for record in records(ask("a", [0x01])) { expect record[6..] == [0, 1, 0, 0] }
+    for record in voice_records() {
+      expect record.tuning == tuned and record.condition is :healthy
+    }
+
     pressed = ask("a", [0x0C, 72, 0])
-    expect pressed[..4] == [0x82, 72, 0, 0xFF] and signed_at(pressed, 4).abs() <= 300
+    expect pressed[..4] == [0x82, 72, 0, 0xFF] and error_in(pressed).abs() <= 300
   })
 }
 
@@ -737,7 +793,7 @@ test "a voice with failures can be auditioned until it's retired" {
     _ = ask("a", [0x08, 0, 1])
     _ = ask("a", [0x0A, 10])
     while states()[1] is not :calibrating {}
-    expect tuning_of(0) == (:silent, 1, 3, 1)
+    expect tuning_of(0) == awaiting_retry_as_dead
     expect ask("a", [0x0C, 60, 0]) == [0x82, 60, 0, 0xFF, 0x80, 0, 0, 0]
     expect states() == [:held, :calibrating, :silent]
     _ = ask("a", [0x03, 60])
@@ -756,7 +812,8 @@ test "a watcher sees an auditioned note held, sustained once its caller has gone
     expect changes("editor", 1s) == [[:silent, :silent, :silent, :sustained]]
     lifted = write_bytes("editor", frame([0x04, 0]), 1s).bytes()
     expect lifted[..7] == frame([0x84, 0]) + [0, 44, 0xC1]
-    expect records(lifted[6..])[3][..2] == [2, 69]
+    record = records(lifted[6..])[3]
+    expect record.state() is :fading and record.note == 69
   })
 }
 
@@ -765,7 +822,7 @@ test "one test note can go down the voices, once it's released, and reports each
     wait(1s)
     for voice, error in play_each_voice(4) {
       pressed = ask("a", [0x0C, 60, u8(voice)])
-      expect pressed[..4] == [0x82, 60, u8(voice), 0xFF] and signed_at(pressed, 4) == error
+      expect pressed[..4] == [0x82, 60, u8(voice), 0xFF] and error_in(pressed) == error
       expect ask("a", [0x0C, 60, u8((voice + 1) % 4)]) == [0xFE, 4]
       for other, state in states() {
         expect state == if other == voice { :held } else { :silent }
@@ -817,10 +874,12 @@ test "upkeep tunes an arpeggio whose notes come round before they've faded, and 
     }
 
     voices = records(ask_quickly(edit player, [0x01]))
-    expect voices.map(record => record[6]) == [0; 8]
-    sounding = voices.filter(record => record[1] != 0xFF)
-    expect sounding.map(record => record[1]).sorted() == notes
-    for record in sounding { expect signed_at(record, 2).abs() <= 700 }
+    expect voices.map(record => record.tuning.is_needed) == [false; 8]
+    sounding = voices.filter(record => record.note is not none)
+    expect sounding.filter_map(record => record.note).sorted() == notes
+    for record in sounding {
+      expect record.pitch_error is some(error) and error.abs() <= 700
+    }
   })
 }
 
@@ -831,7 +890,7 @@ test "with upkeep on, a note moves to a tuned voice only if it's fading on one t
     _ = ask("a", [0x0A, 10])
     expect press(60) == (0, 0xFF) and states() == [:held, :calibrating]
     wait_until(on + 3s)
-    expect tuning_of(1) == (:silent, 0, 1, 0) and press(60) == (0, 0xFF)
+    expect tuning_of(1) == tuned and press(60) == (0, 0xFF)
     _ = ask("a", [0x04, 1])
     _ = ask("a", [0x03, 60])
     expect press(60) == (0, 0xFF)
@@ -839,10 +898,10 @@ test "with upkeep on, a note moves to a tuned voice only if it's fading on one t
     _ = ask("a", [0x04, 0])
     _ = ask("a", [0x03, 60])
     expect press(60) == (1, 0xFF)
-    expect sounds() == [(:calibrating, 0xFF), (:held, 60)]
+    expect sounds() == [(:calibrating, none), (:held, 60)]
     _ = ask("a", [0x03, 60])
     wait_until(on + 6s)
-    expect tuning_of(0) == (:silent, 0, 1, 0) and tuning_of(1) == (:fading, 0, 1, 0)
+    expect tuning_of(0) == tuned and tuning_of(1) == Tuning { state: :fading, last: :tuned }
     expect press(60) == (1, 0xFF)
   })
 }
@@ -853,7 +912,7 @@ test "with upkeep off, a fading note keeps a voice that needs tuning" {
     _ = ask("a", [0x03, 60])
     _ = ask("a", [0x06])
     wait_until(on + 3s)
-    expect tuning_of(0) == (:fading, 1, 0, 0) and tuning_of(1) == (:silent, 0, 1, 0)
+    expect tuning_of(0) == Tuning { state: :fading, is_needed: true } and tuning_of(1) == tuned
     expect press(60) == (0, 0xFF)
   })
 }
@@ -937,7 +996,7 @@ fn after_one_failure(scene: fn()) {
     _ = ask("a", [0x08, 0, 1])
     _ = ask("a", [0x0C, 70, 1])
     _ = ask("a", [0x0A, 1])
-    while tuning_of(0).3 == 0 {}
+    while tuning_of(0).failures == 0 {}
     scene()
   })
 }
@@ -948,14 +1007,14 @@ test "whatever the step, upkeep retries a voice with failures until it's tuned o
     if is_repaired { _ = ask("a", [0x08, 0, 0]) }
     _ = ask("a", [0x0A, 100])
     _ = ask("a", [0x03, 70])
-    expect tuning_of(0).1 == 1
+    expect tuning_of(0).is_needed
     wait(5s)
     if not is_repaired {
-      expect tuning_of(0) == (:retired, 0, 3, 3)
+      expect tuning_of(0) == retired_as_dead
       return
     }
 
-    for voice in 0..2 { expect tuning_of(voice) == (:silent, 0, 1, 0) }
+    for voice in 0..2 { expect tuning_of(voice) == tuned }
     _ = press(60)
     _ = ask("a", [0x03, 60])
     expect press(62) == (1, 0xFF)
@@ -968,9 +1027,9 @@ test "with upkeep off, a voice with failures doesn't need tuning until it's next
     _ = ask("a", [0x0A, 0])
     _ = ask("a", [0x03, 70])
     wait(5s)
-    expect tuning_of(0) == (:silent, 0, 2, 1)
+    expect tuning_of(0) == Tuning { last: :interrupted, failures: 1 }
     _ = ask("a", [0x0A, 100])
-    expect tuning_of(0).1 == 1
+    expect tuning_of(0).is_needed
   })
 }
 
