@@ -98,6 +98,51 @@ fn tunings() -> List<Tuning> { voice_records().map(record => record.tuning) }
 
 fn tuning_of(voice: Int) -> Tuning { tunings()[voice] }
 
+fn tuned_warmths() -> List<u8> { ask("a", [0x0B])[4..] }
+
+// The whole TABLE reply.
+fn table_of(voice: u8) -> List<u8> { ask("a", [0x05, voice]) }
+
+// The voice that a note got, and the note that it cut off there.
+data Pressed { voice: u8, cut_off: u8? = none }
+
+fn pressed_from(reply: [u8], note: u8) -> Pressed {
+  expect reply[..2] == [0x82, note]
+  Pressed { voice: reply[2], cut_off: optional_note(reply[3]) }
+}
+
+// These each send one request, which has to be accepted. `by` names the connection.
+
+fn press(note: u8, by: Str = "a") -> Pressed { pressed_from(ask(by, [0x02, note]), note) }
+
+fn error_at_press(note: u8) -> Int { error_in(ask("a", [0x02, note])) }
+
+fn audition(note: u8, voice: u8, by: Str = "a") -> Pressed {
+  pressed_from(ask(by, [0x0C, note, voice]), note)
+}
+
+fn release(note: u8) { expect ask("a", [0x03, note])[..2] == [0x83, note] }
+
+fn press_pedal(by: Str = "a") { expect ask(by, [0x04, 1]) == [0x84, 1] }
+
+fn lift_pedal(by: Str = "a") { expect ask(by, [0x04, 0]) == [0x84, 0] }
+
+fn tune_all(by: Str = "a") { expect ask(by, [0x06])[0] == 0x86 }
+
+fn tune_voice(voice: u8) { expect ask("a", [0x07, voice])[0] == 0x86 }
+
+fn set_condition(voice: u8, condition: Condition) {
+  code = u8(Int(condition))
+  expect ask("a", [0x08, voice, code]) == [0x88, voice, code]
+}
+
+fn set_upkeep(step: u8) { expect ask("a", [0x0A, step])[..2] == [0x8A, step] }
+
+// This also reads the CHANGED that comes at once.
+fn watch(connection: Str) {
+  expect write_bytes(connection, frame([0x09]), 1s).bytes().starts_with(frame([0x89]))
+}
+
 test "a new board is cold and silent" {
   with_board(1, () => {
     expect ask("a", [0x01]) == [0x81, 0, 0, 1, 0, 0xFF, 0x80, 0, 0, 0, 0, 0, 0, 0]
@@ -106,7 +151,7 @@ test "a new board is cold and silent" {
 
 test "a note's pitch error is reported when it's pressed, and as it drifts" {
   with_board(1, () => {
-    cold = error_in(ask("a", [0x02, 60]))
+    cold = error_at_press(60)
     expect 0 < cold.abs() <= 4000
     wait(5m)
     status = ask("a", [0x01])
@@ -125,7 +170,7 @@ test "--warm-up and --seed reach the board" {
       close("a")
       restart_with("--warm-up 1ms --seed {seed}")
       wait(1s)
-      error_in(ask("a", [0x02, 60]))
+      error_at_press(60)
     })
 
     expect errors[0] == errors[1] and errors[0] != errors[2]
@@ -134,13 +179,13 @@ test "--warm-up and --seed reach the board" {
 
 test "callers share a keyboard, and are told each note's voice" {
   with_board(2, () => {
-    expect ask("a", [0x02, 60])[..4] == [0x82, 60, 0, 0xFF]
-    expect ask("b", [0x02, 64])[..4] == [0x82, 64, 1, 0xFF]
+    expect press(60) == Pressed { voice: 0 }
+    expect press(64, by: "b") == Pressed { voice: 1 }
     expect ask("a", [0x03, 64]) == [0x83, 64, 1]
     expect states() == [:held, :fading]
-    expect ask("b", [0x02, 67])[..4] == [0x82, 67, 1, 64]
+    expect press(67, by: "b") == Pressed { voice: 1, cut_off: 64 }
     expect ask("b", [0x03, 64]) == [0x83, 64, 0xFF]
-    _ = ask("a", [0x03, 60])
+    release(60)
     wait(500ms)
     expect states() == [:silent, :held]
   })
@@ -150,7 +195,7 @@ test "callers who press at the same time share a voice only if they pressed the 
   with_board(4, () => {
     notes: [u8; 3] = [60, 64, 60]
     voices =
-      simulate(only: [], () => tasks.map_index(3, i => ask("caller-{i}", [0x02, notes[i]])[2]))
+      simulate(only: [], () => tasks.map_index(3, i => press(notes[i], by: "caller-{i}").voice))
     expect voices[0] == voices[2] and voices[0] != voices[1]
     expect states() == [:held, :held, :silent, :silent]
   })
@@ -159,11 +204,11 @@ test "callers who press at the same time share a voice only if they pressed the 
 test "the pedal sustains a released note" {
   with_board(1, () => {
     expect ask("a", [0x04, 1]) == [0x84, 1]
-    _ = ask("a", [0x02, 60])
-    _ = ask("a", [0x03, 60])
+    _ = press(60)
+    release(60)
     wait(10s)
     expect states() == [:sustained]
-    expect ask("a", [0x01])[2] == 1
+    expect is_pedal_down()
     expect ask("a", [0x04, 0]) == [0x84, 0]
     expect states() == [:fading]
   })
@@ -171,8 +216,8 @@ test "the pedal sustains a released note" {
 
 test "a fade takes as long as --release says" {
   with_options("--release 3s", () => {
-    _ = ask("a", [0x02, 60])
-    _ = ask("a", [0x03, 60])
+    _ = press(60)
+    release(60)
     wait(2800ms)
     expect states()[0] == :fading
     wait(50ms)
@@ -190,7 +235,7 @@ fn is_still_holding() -> Bool { states()[..2] == [:held, :held] and is_pedal_dow
 // has to outlast that.
 fn check_let_go(voices: Int = 2, visit: fn()) {
   with_board(voices, () => {
-    _ = ask("bystander", [0x02, 64])
+    _ = press(64, by: "bystander")
     visit()
     wait(1s)
     expect states()[..2] == [:held, :silent] and not is_pedal_down()
@@ -278,7 +323,7 @@ test "a watcher that misses a frame is set to be dropped in 190 s, and then just
     watcher = net.connect("127.0.0.1", 8090)
     expect Net.write(watcher.id(), frame([0x09]) + frame([0x02, 60])) is :sent
     wait(1s)
-    _ = ask("player", [0x02, 64])
+    _ = press(64, by: "player")
     limits = Sockets.set_option.calls[earlier..].filter(call => call.args.what is :user_timeout)
     expect limits.size == 2
     for call in limits {
@@ -302,26 +347,26 @@ fn untuned_table(voice: u8) -> List<u8> {
 
 test "an untuned voice's table has a perfect oscillator's control numbers" {
   with_board(2, () => {
-    expect ask("a", [0x05, 1]) == untuned_table(1)
+    expect table_of(1) == untuned_table(1)
     expect ask("a", [0x05, 2]) == [0xFE, 2]
   })
 }
 
 test "silent voices are tuned while a note plays, and its voice is tuned after it ends" {
   with_board(2, () => {
-    expect error_in(ask("a", [0x02, 120])).abs() > 300
-    untuned = ask("a", [0x05, 0])
+    expect error_at_press(120).abs() > 300
+    untuned = table_of(0)
     expect ask("b", [0x06]) == [0x86, 2]
     expect states() == [:held, :calibrating]
     wait(5s)
     expect tunings() == [Tuning { state: :held, is_needed: true }, tuned]
-    expect ask("a", [0x05, 0]) == untuned
+    expect table_of(0) == untuned
 
-    _ = ask("a", [0x03, 120])
+    release(120)
     wait(3s)
-    expect ask("a", [0x05, 0]) != untuned
-    expect error_in(ask("a", [0x02, 119])).abs() <= 300
-    expect error_in(ask("a", [0x02, 120])).abs() <= 300
+    expect table_of(0) != untuned
+    expect error_at_press(119).abs() <= 300
+    expect error_at_press(120).abs() <= 300
   })
 }
 
@@ -331,7 +376,7 @@ fn play_each_voice(voices: Int) -> List<Int> {
     pressed = ask("a", [0x02, 60])
     expect Int(pressed[2]) == voice
     expect voice_records()[voice].pitch_error == error_in(pressed)
-    _ = ask("a", [0x03, 60])
+    release(60)
     wait(500ms)
     error_in(pressed)
   })
@@ -342,13 +387,13 @@ test "each of 64 voices reports its own oscillator's error, and gets a table tha
     wait(1s)
     untuned = play_each_voice(64)
     expect Set.of(untuned).size > 60
-    _ = ask("a", [0x06])
+    tune_all()
     wait(2s * 64)
     for voice, error in play_each_voice(64) {
       expect error.abs() <= 110  // That's a cent, and the counter's own error.
 
       // A control number is worth a quarter of a cent, give or take the oscillator's scale.
-      control = ask("a", [0x05, u8(voice)]).be16(12) else panic("it's too short")
+      control = table_of(u8(voice)).be16(12) else panic("it's too short")
       correction = (Int(control) - 30_400) * 25
       expect (untuned[voice] + correction - error).abs() <= 1 + correction.abs() / 75
     }
@@ -384,11 +429,11 @@ test "the status says why a voice was retired, and a board with none left refuse
   with_board(1, () => {
     condition: u8 = each(1, 2, 3)
     _ = ask("a", [0x08, 0, condition])
-    _ = ask("a", [0x06])
+    tune_all()
     wait(20s)
     expect ask("a", [0x01])[4..] == [5, 0xFF, 0x80, 0, 0, 0, 0, condition + 2, 3, condition]
 
-    _ = ask("a", [0x08, 0, 0])
+    set_condition(0, :healthy)
     expect ask("a", [0x07, 0]) == [0xFE, 3]
     expect ask("a", [0x06]) == [0x86, 0]
     expect ask("a", [0x02, 60]) == [0xFE, 1]
@@ -397,14 +442,14 @@ test "the status says why a voice was retired, and a board with none left refuse
 
 test "a repair interrupts just its own voice's calibration, and the next voice takes its turn" {
   with_board(2, () => {
-    _ = ask("a", [0x08, 0, 3])
-    _ = ask("a", [0x08, 1, 3])
-    _ = ask("a", [0x06])
-    _ = ask("a", [0x08, 0, 3])  // This is no change.
-    _ = ask("a", [0x08, 1, 0])
+    set_condition(0, :unstable)
+    set_condition(1, :unstable)
+    tune_all()
+    set_condition(0, :unstable)  // This is no change.
+    set_condition(1, :healthy)
     expect states() == [:calibrating, :silent]
 
-    _ = ask("a", [0x08, 0, 0])
+    set_condition(0, :healthy)
     repaired = voice_records()[0]
     expect repaired.tuning == Tuning { is_needed: true, last: :interrupted }
     expect repaired.condition is :healthy
@@ -436,12 +481,12 @@ test "a watcher is sent the status at once, and then each change but drift" {
     greeting = write_bytes("editor", frame([0x09]), 1s).bytes()
     expect greeting == frame([0x89]) + frame([0xC1] + status[1..])
 
-    _ = ask("player", [0x02, 60])
+    _ = press(60, by: "player")
     expect changes("editor", 30s) == [[:held]]
     _ = ask("player", [0x01])
     expect changes("editor", 1s).is_empty()
 
-    _ = ask("player", [0x06])
+    tune_all(by: "player")
     close("player")
     expect changes("editor", 3s) == [[:held], [:fading], [:calibrating], [:silent]]
   })
@@ -449,9 +494,9 @@ test "a watcher is sent the status at once, and then each change but drift" {
 
 test "a watcher that stops reading delays nobody, and ends up with the latest status" {
   with_board(64, () => {
-    _ = write_bytes("editor", frame([0x09]), 1s)
+    watch("editor")
     for turn in 0..300 { expect ask("player", [0x04, u8(turn % 2)])[0] == 0x84 }
-    _ = ask("player", [0x02, 60])
+    _ = press(60, by: "player")
     seen = changes("editor", 1s)
     expect seen.size < 300
     expect seen.last() == states()
@@ -468,10 +513,10 @@ fn wait_until(time: MonotonicTime) { wait(time - Clock.monotonic()) }
 
 test "a voice that's repaired during the wait is tuned, with no failures" {
   from_power_on("--voices 1 --warm-up 3s --seed 6", on => {
-    _ = ask("a", [0x08, 0, 1])
-    _ = ask("a", [0x06])
+    set_condition(0, :dead)
+    tune_all()
     wait_until(on + 1100ms)
-    _ = ask("a", [0x08, 0, 0])
+    set_condition(0, :healthy)
     wait_until(on + 9900ms)
     expect tuning_of(0) == awaiting_first_try
     wait_until(on + 12s)
@@ -488,19 +533,19 @@ test "tuning starts by itself when the wait ends, and a watcher is told" {
     expect changes("editor", 20ms) == [[:calibrating]]
     expect changes("editor", on + 12s - Clock.monotonic()) == [[:silent]]
     expect tuning_of(0) == tuned
-    for note in 0..128 { expect error_in(ask("a", [0x02, u8(note)])).abs() <= 300 }
+    for note in 0..128 { expect error_at_press(u8(note)).abs() <= 300 }
   })
 }
 
 test "a note that's pressed during the wait keeps its voice, which is tuned after it ends" {
   from_power_on("--voices 2 --warm-up 3s", on => {
-    _ = ask("a", [0x06])
+    tune_all()
     wait_until(on + 1s)
-    expect ask("a", [0x02, 60])[..4] == [0x82, 60, 0, 0xFF]
+    expect press(60) == Pressed { voice: 0 }
     wait_until(on + 13s)
     expect tuning_of(1) == tuned
     expect tuning_of(0) == Tuning { state: :held, is_needed: true }
-    expect ask("a", [0x05, 0]) == untuned_table(0)
+    expect table_of(0) == untuned_table(0)
     expect ask("a", [0x03, 60]) == [0x83, 60, 0]
     wait_until(on + 16s)
     expect tuning_of(0) == tuned
@@ -519,7 +564,7 @@ test "the wait is ten times the warm-up, if that's under 10 s" {
 
 test "a warm-up of 15 s or more has no wait" {
   with_options(each("--warm-up 15s", ""), () => {
-    _ = ask("a", [0x06])
+    tune_all()
     expect states()[0] == :calibrating
   })
 }
@@ -533,13 +578,13 @@ test "a warm-up of just under 15 s has a wait" {
 
 test "a dead voice has no failures during the wait, and is retired after it" {
   from_power_on("--voices 1 --warm-up 3s", on => {
-    _ = ask("a", [0x08, 0, 1])
-    _ = ask("a", [0x06])
+    set_condition(0, :dead)
+    tune_all()
     wait_until(on + 9900ms)
     expect tuning_of(0) == awaiting_first_try
     wait_until(on + 12s)
     expect tuning_of(0) == retired_as_dead
-    expect ask("a", [0x05, 0]) == untuned_table(0)
+    expect table_of(0) == untuned_table(0)
   })
 }
 
@@ -549,7 +594,7 @@ test "requests that race during the wait outlast their callers, and are served i
     _ = simulate(only: [], () => tasks.map_index(4, i => ask("caller-{i}", requests[i])))
     for i in 0..4 { close("caller-{i}") }
     wait_until(on + 9s)
-    _ = write_bytes("editor", frame([0x09]), 1s)
+    watch("editor")
 
     // Voice 0 played the note, so it has been silent for the shortest time.
     expect changes("editor", 7s).map(seen => seen.find(:calibrating)) == [1, 2, 0, none]
@@ -561,14 +606,14 @@ test "a voice's tuned warmth is where its last successful calibration began" {
   from_power_on("--voices 2 --warm-up 60s", on => {
     expect ask("a", [0x0B]) == [0x8A, 0, 0, 2, 0xFF, 0xFF]
     wait_until(on + 6500ms)
-    _ = ask("a", [0x07, 1])
+    tune_voice(1)
     expect ask("a", [0x0B]) == [0x8A, 0, 10, 2, 0xFF, 0xFF]
     wait_until(on + 16s)
     expect ask("a", [0x0B]) == [0x8A, 0, 23, 2, 0xFF, 10]
 
     // The first of these calibrations is interrupted, and the others fail.
-    _ = ask("a", [0x07, 1])
-    _ = ask("a", [0x08, 1, 1])
+    tune_voice(1)
+    set_condition(1, :dead)
     wait_until(on + 1m)
     expect tuning_of(1) == retired_as_dead
     expect ask("a", [0x0B]) == [0x8A, 0, 63, 2, 0xFF, 10]
@@ -607,49 +652,49 @@ test "a voice goes stale on time while nobody sends anything, and a dead one is 
     expect changes("editor", on + 16s - Clock.monotonic()) == [[:silent]]
     expect ask("a", [0x0B]) == [0x8A, 10, 0x17, 1, 0x14]
 
-    corrections = ask("a", [0x05, 0])
-    _ = ask("a", [0x08, 0, 1])
+    corrections = table_of(0)
+    set_condition(0, :dead)
     wait_until(on + 23s)
     expect tuning_of(0) == retired_as_dead
-    expect ask("a", [0x05, 0]) == corrections and ask("a", [0x0B])[4] == 0x14
+    expect table_of(0) == corrections and tuned_warmths()[0] == 0x14
   })
 }
 
 test "a watcher isn't told of a step that changes no record, but is when the voice goes stale" {
   from_power_on("--voices 1 --warm-up 60s", on => {
-    _ = ask("a", [0x0A, each(0, 100)])
-    _ = ask("a", [0x06])
+    set_upkeep(each(0, 100))
+    tune_all()
     wait_until(on + 2s)
-    _ = write_bytes("editor", frame([0x09]), 1s)
-    _ = ask("a", [0x0A, 10])
+    watch("editor")
+    set_upkeep(10)
     check_starts_at(on + 5990ms)
   })
 }
 
 test "a held note's voice shows that it's stale, and is tuned once the note ends" {
   from_power_on("--voices 2 --warm-up 60s", on => {
-    _ = ask("a", [0x0A, 10])
+    set_upkeep(10)
     wait_until(on + 4500ms)
-    expect ask("a", [0x02, 60])[..4] == [0x82, 60, 0, 0xFF]
-    corrections = ask("a", [0x05, 0])
-    expect ask("a", [0x0B])[4..] == [0, 2]
+    expect press(60) == Pressed { voice: 0 }
+    corrections = table_of(0)
+    expect tuned_warmths() == [0, 2]
     wait_until(on + 9700ms)
     expect tuning_of(0) == Tuning { state: :held, is_needed: true, last: :tuned }
-      and ask("a", [0x05, 0]) == corrections
-    expect ask("a", [0x0B])[4..] == [0, 12]
+      and table_of(0) == corrections
+    expect tuned_warmths() == [0, 12]
     expect ask("a", [0x03, 60]) == [0x83, 60, 0]
     wait_until(on + 12500ms)
-    expect tuning_of(0) == tuned and ask("a", [0x0B])[4] == 16
+    expect tuning_of(0) == tuned and tuned_warmths()[0] == 16
   })
 }
 
 test "stale voices wait out a fast warm-up, and turning upkeep off leaves a request standing" {
   from_power_on("--voices 3 --warm-up 3s", on => {
-    _ = ask("a", [0x0A, 5])
+    set_upkeep(5)
     for voice in 0..3 { expect tuning_of(voice) == awaiting_first_try }
     expect ask("a", [0x07, 1]) == [0x86, 3]
     wait_until(on + 1s)
-    _ = ask("a", [0x0A, 0])
+    set_upkeep(0)
     expect tunings().map(tuning => tuning.is_needed) == [false, true, false]
     wait_until(on + 12s)
     expect ask("a", [0x0B]) == [0x8A, 0, 0x62, 3, 0xFF, 0x60, 0xFF]
@@ -658,20 +703,20 @@ test "stale voices wait out a fast warm-up, and turning upkeep off leaves a requ
 
 test "turning upkeep off interrupts a calibration that nobody asked for" {
   from_power_on("--voices 1", on => {
-    _ = ask("a", [0x0A, 10])
+    set_upkeep(10)
     wait_until(on + 300ms)
     expect ask("a", [0x0A, 0]) == [0x8A, 0, 0, 1, 0xFF]
     expect tuning_of(0) == Tuning { last: :interrupted }
-    expect ask("a", [0x05, 0]) == untuned_table(0)
+    expect table_of(0) == untuned_table(0)
   })
 }
 
 test "a request for a voice that upkeep is calibrating keeps that going when upkeep is off" {
   from_power_on("--voices 1", on => {
-    _ = ask("a", [0x0A, 10])
+    set_upkeep(10)
     wait_until(on + 200ms)
-    _ = ask("a", [0x07, 0])
-    _ = ask("a", [0x0A, 0])
+    tune_voice(0)
+    set_upkeep(0)
     expect tuning_of(0) == Tuning { state: :calibrating, is_needed: true }
     wait_until(on + 2s)
     expect tuning_of(0) == tuned
@@ -683,30 +728,25 @@ test "a request that races with changes of step is never lost" {
     requests: List<List<u8>> = [[0x0A, 10], [0x07, 1], [0x0A, 0], [0x0A, 100]]
     replies = simulate(only: [], () => tasks.map_index(4, i => ask("caller-{i}", requests[i])))
     for i in [0, 2, 3] { expect replies[i][..2] == [0x8A, requests[i][1]] }
-    _ = ask("a", [0x0A, 0])
+    set_upkeep(0)
     wait(3s)
     expect tuning_of(1) == tuned
-    expect ask("a", [0x05, 0]) == untuned_table(0)
+    expect table_of(0) == untuned_table(0)
   })
-}
-
-// Returns the voice that the note gets, and the note that it cuts off.
-fn press(note: u8) -> (u8, u8) {
-  pressed = ask("a", [0x02, note])
-  (pressed[2], pressed[3])
 }
 
 test "with upkeep on, notes take the tuned voice, the untuned, the fading, and then the spared" {
   with_options("--voices 4 --release 1h", () => {
-    _ = ask("a", [0x08, 0, 1])
-    _ = ask("a", [0x0A, 10])
+    set_condition(0, :dead)
+    set_upkeep(10)
     while states()[2] is not :calibrating {}
     expect tuning_of(0) == awaiting_retry_as_dead and tuning_of(1) == tuned
 
-    expect press(60) == (1, 0xFF) and press(62) == (3, 0xFF)
-    _ = ask("a", [0x03, 60])
-    expect press(64) == (1, 60) and states()[2] == :calibrating
-    expect press(65) == (2, 0xFF) and press(67) == (0, 0xFF) and press(69) == (3, 62)
+    expect press(60) == Pressed { voice: 1 } and press(62) == Pressed { voice: 3 }
+    release(60)
+    expect press(64) == Pressed { voice: 1, cut_off: 60 } and states()[2] == :calibrating
+    expect press(65) == Pressed { voice: 2 } and press(67) == Pressed { voice: 0 }
+    expect press(69) == Pressed { voice: 3, cut_off: 62 }
   })
 }
 
@@ -714,26 +754,28 @@ test "upkeep spares the first fading note's voice, but not at the cost of a sust
   with_options("--voices 2 --release 1h", () => {
     for note in [u8(60), 62] {
       _ = press(note)
-      _ = ask("a", [0x03, note])
+      release(note)
     }
 
     step: u8 = each(10, 0)
-    _ = ask("a", [0x0A, step])
-    expect press(64) == if step == 0 { (0, 60) } else { (1, 62) }
-    _ = ask("a", [0x04, 1])
-    _ = ask("a", [0x03, 64])
-    expect press(65) == if step == 0 { (1, 62) } else { (0, 60) }
+    set_upkeep(step)
+    first_released = Pressed { voice: 0, cut_off: 60 }
+    last_released = Pressed { voice: 1, cut_off: 62 }
+    expect press(64) == if step == 0 { first_released } else { last_released }
+    press_pedal()
+    release(64)
+    expect press(65) == if step == 0 { last_released } else { first_released }
   })
 }
 
 test "an audition holds its note on the voice that it names, until it's released" {
   with_options("", () => {
-    expect ask("a", [0x0C, 60, 5])[..4] == [0x82, 60, 5, 0xFF]
+    expect audition(60, 5) == Pressed { voice: 5 }
     for voice, sound in sounds() {
       expect sound == if voice == 5 { (:held, 60) } else { (:silent, none) }
     }
 
-    expect press(62) == (0, 0xFF)
+    expect press(62) == Pressed { voice: 0 }
     released = Clock.monotonic()
     expect ask("a", [0x03, 60]) == [0x83, 60, 5]
     time = each(499ms, 501ms)
@@ -744,22 +786,22 @@ test "an audition holds its note on the voice that it names, until it's released
 
 test "an audition cuts off a fading note while other voices are silent, and names it" {
   with_options("--voices 3 --release 1h", () => {
-    expect press(60) == (0, 0xFF)
-    _ = ask("a", [0x03, 60])
-    expect ask("a", [0x0C, 64, 0])[..4] == [0x82, 64, 0, 60]
+    expect press(60) == Pressed { voice: 0 }
+    release(60)
+    expect audition(64, 0) == Pressed { voice: 0, cut_off: 60 }
     expect states() == [:held, :silent, :silent]
-    _ = ask("a", [0x03, 64])
-    expect ask("a", [0x0C, 64, 0])[..4] == [0x82, 64, 0, 0xFF]
+    release(64)
+    expect audition(64, 0) == Pressed { voice: 0 }
     expect sounds()[0] == (:held, 64)
   })
 }
 
 test "an audition of a busy or missing voice is refused, and a bad one is malformed" {
   with_board(2, () => {
-    expect press(60) == (0, 0xFF)
+    expect press(60) == Pressed { voice: 0 }
     expect ask("a", [0x0C, 62, 0]) == [0xFE, 4]
-    _ = ask("a", [0x04, 1])
-    _ = ask("a", [0x03, 60])
+    press_pedal()
+    release(60)
     expect ask("a", [0x0C, 62, 0]) == [0xFE, 4]
     expect sounds() == [(:sustained, 60), (:silent, none)]
     expect ask("a", [0x0C, 62, 2]) == [0xFE, 2]
@@ -770,14 +812,14 @@ test "an audition of a busy or missing voice is refused, and a bad one is malfor
 
 test "an audition interrupts its voice's calibration, which is done again afterward" {
   from_power_on("--voices 2", on => {
-    _ = ask("a", [0x06])
+    tune_all()
     wait_until(on + 300ms)
-    expect ask("a", [0x0C, 60, 0])[..4] == [0x82, 60, 0, 0xFF]
+    expect audition(60, 0) == Pressed { voice: 0 }
     expect sounds() == [(:held, 60), (:calibrating, none)]
     expect tuning_of(0) == Tuning { state: :held, is_needed: true, last: :interrupted }
-      and ask("a", [0x05, 0]) == untuned_table(0)
+      and table_of(0) == untuned_table(0)
     wait_until(on + 3s)
-    _ = ask("a", [0x03, 60])
+    release(60)
     wait_until(on + 6s)
     for record in voice_records() {
       expect record.tuning == tuned and record.condition is :healthy
@@ -790,13 +832,13 @@ test "an audition interrupts its voice's calibration, which is done again afterw
 
 test "a voice with failures can be auditioned until it's retired" {
   from_power_on("--voices 3", on => {
-    _ = ask("a", [0x08, 0, 1])
-    _ = ask("a", [0x0A, 10])
+    set_condition(0, :dead)
+    set_upkeep(10)
     while states()[1] is not :calibrating {}
     expect tuning_of(0) == awaiting_retry_as_dead
     expect ask("a", [0x0C, 60, 0]) == [0x82, 60, 0, 0xFF, 0x80, 0, 0, 0]
     expect states() == [:held, :calibrating, :silent]
-    _ = ask("a", [0x03, 60])
+    release(60)
     wait_until(on + 10s)
     expect states()[0] == :retired
     expect ask("a", [0x0C, 60, 0]) == [0xFE, 3]
@@ -806,7 +848,7 @@ test "a voice with failures can be auditioned until it's retired" {
 test "a watcher sees an auditioned note held, sustained once its caller has gone, and then fading" {
   with_options("--voices 4 --release 1h", () => {
     _ = write_bytes("editor", frame([0x09]) + frame([0x04, 1]), 1s)
-    _ = ask("player", [0x0C, 69, 3])
+    _ = audition(69, 3, by: "player")
     expect changes("editor", 1s) == [[:silent, :silent, :silent, :held]]
     close("player")
     expect changes("editor", 1s) == [[:silent, :silent, :silent, :sustained]]
@@ -828,7 +870,7 @@ test "one test note can go down the voices, once it's released, and reports each
         expect state == if other == voice { :held } else { :silent }
       }
 
-      _ = ask("a", [0x03, 60])
+      release(60)
     }
   })
 }
@@ -886,43 +928,43 @@ test "upkeep tunes an arpeggio whose notes come round before they've faded, and 
 test "with upkeep on, a note moves to a tuned voice only if it's fading on one that needs tuning" {
   from_power_on("--voices 2 --release 1h", on => {
     _ = press(60)
-    _ = ask("a", [0x03, 60])
-    _ = ask("a", [0x0A, 10])
-    expect press(60) == (0, 0xFF) and states() == [:held, :calibrating]
+    release(60)
+    set_upkeep(10)
+    expect press(60) == Pressed { voice: 0 } and states() == [:held, :calibrating]
     wait_until(on + 3s)
-    expect tuning_of(1) == tuned and press(60) == (0, 0xFF)
-    _ = ask("a", [0x04, 1])
-    _ = ask("a", [0x03, 60])
-    expect press(60) == (0, 0xFF)
+    expect tuning_of(1) == tuned and press(60) == Pressed { voice: 0 }
+    press_pedal()
+    release(60)
+    expect press(60) == Pressed { voice: 0 }
 
-    _ = ask("a", [0x04, 0])
-    _ = ask("a", [0x03, 60])
-    expect press(60) == (1, 0xFF)
+    lift_pedal()
+    release(60)
+    expect press(60) == Pressed { voice: 1 }
     expect sounds() == [(:calibrating, none), (:held, 60)]
-    _ = ask("a", [0x03, 60])
+    release(60)
     wait_until(on + 6s)
     expect tuning_of(0) == tuned and tuning_of(1) == Tuning { state: :fading, last: :tuned }
-    expect press(60) == (1, 0xFF)
+    expect press(60) == Pressed { voice: 1 }
   })
 }
 
 test "with upkeep off, a fading note keeps a voice that needs tuning" {
   from_power_on("--voices 2 --release 1h", on => {
     _ = press(60)
-    _ = ask("a", [0x03, 60])
-    _ = ask("a", [0x06])
+    release(60)
+    tune_all()
     wait_until(on + 3s)
     expect tuning_of(0) == Tuning { state: :fading, is_needed: true } and tuning_of(1) == tuned
-    expect press(60) == (0, 0xFF)
+    expect press(60) == Pressed { voice: 0 }
   })
 }
 
 test "a note stays held until all who pressed or auditioned it have hung up" {
   with_options("--voices 2 --release 1h", () => {
-    for caller in ["a", "b", "b"] { _ = ask(caller, [0x02, 60]) }
-    expect ask("c", [0x0C, 60, 0])[..4] == [0x82, 60, 0, 0xFF]
+    for caller in ["a", "b", "b"] { _ = press(60, by: caller) }
+    expect audition(60, 0, by: "c") == Pressed { voice: 0 }
     expect ask("refused", [0x0C, 60, 1]) == [0xFE, 4]
-    _ = write_bytes("editor", frame([0x09]), 1s)
+    watch("editor")
     for caller in ["c", "a"] {
       close(caller)
       expect sounds()[0] == (:held, 60) and changes("editor", 1s).is_empty()
@@ -935,14 +977,14 @@ test "a note stays held until all who pressed or auditioned it have hung up" {
 
 test "a note that's released or cut off ends for all its holders, and the next press starts afresh" {
   with_options("--voices 1 --release 1h", () => {
-    for caller in ["a", "b"] { _ = ask(caller, [0x02, 60]) }
+    for caller in ["a", "b"] { _ = press(60, by: caller) }
     expect ask("b", [0x03, 60]) == [0x83, 60, 0] and sounds() == [(:fading, 60)]
-    _ = ask("b", [0x02, 60])
+    _ = press(60, by: "b")
     close("b")
     expect sounds() == [(:fading, 60)]
 
-    _ = ask("a", [0x02, 60])
-    expect ask("c", [0x02, 62])[..4] == [0x82, 62, 0, 60]
+    _ = press(60)
+    expect press(62, by: "c") == Pressed { voice: 0, cut_off: 60 }
     close("c")
     expect sounds() == [(:fading, 62)]
   })
@@ -951,7 +993,7 @@ test "a note that's released or cut off ends for all its holders, and the next p
 test "a note outlasts the callers who race its player to it and then lose their connections" {
   with_options("--voices 1 --release 1h", () => {
     _ = simulate(only: [], () => tasks.map_index(3, i => {
-      _ = ask("caller-{i}", [0x02, 60])
+      _ = press(60, by: "caller-{i}")
       if i == 1 { close("caller-1") }
       if i == 2 { expect ask("caller-2", [0x7F]) == [0xFF, 1] }
     }))
@@ -965,12 +1007,12 @@ test "a note outlasts the callers who race its player to it and then lose their 
 test "the pedal belongs to all who put it down since it was last up, and anyone can lift it" {
   with_options("--voices 2 --release 1h", () => {
     _ = write_bytes("a", note_and_pedal + frame([0x03, 60]), 1s)
-    _ = ask("b", [0x04, 1])
+    press_pedal(by: "b")
     close("b")
     expect is_pedal_down() and sounds()[0] == (:sustained, 60)
-    _ = ask("c", [0x04, 0])
+    lift_pedal(by: "c")
     expect sounds()[0] == (:fading, 60)
-    _ = ask("c", [0x04, 1])
+    press_pedal(by: "c")
     close("c")
     expect not is_pedal_down()
   })
@@ -978,7 +1020,7 @@ test "the pedal belongs to all who put it down since it was last up, and anyone 
 
 test "a pedal that callers put down at the same time comes up when the last of them hangs up" {
   with_board(1, () => {
-    _ = simulate(only: [], () => tasks.map_index(3, i => ask("caller-{i}", [0x04, 1])))
+    _ = simulate(only: [], () => tasks.map_index(3, i => press_pedal(by: "caller-{i}")))
     for i in 0..3 {
       expect is_pedal_down()
       close("caller-{i}")
@@ -991,11 +1033,11 @@ test "a pedal that callers put down at the same time comes up when the last of t
 // The scene begins just after voice 0, which was tuned, has died and failed once. Voice 1 holds 70.
 fn after_one_failure(scene: fn()) {
   from_power_on("--voices 2 --warm-up 15s", on => {
-    _ = ask("a", [0x07, 0])
+    tune_voice(0)
     wait_until(on + 2s)
-    _ = ask("a", [0x08, 0, 1])
-    _ = ask("a", [0x0C, 70, 1])
-    _ = ask("a", [0x0A, 1])
+    set_condition(0, :dead)
+    _ = audition(70, 1)
+    set_upkeep(1)
     while tuning_of(0).failures == 0 {}
     scene()
   })
@@ -1004,9 +1046,9 @@ fn after_one_failure(scene: fn()) {
 test "whatever the step, upkeep retries a voice with failures until it's tuned or retired" {
   after_one_failure(() => {
     is_repaired = each(true, false)
-    if is_repaired { _ = ask("a", [0x08, 0, 0]) }
-    _ = ask("a", [0x0A, 100])
-    _ = ask("a", [0x03, 70])
+    if is_repaired { set_condition(0, :healthy) }
+    set_upkeep(100)
+    release(70)
     expect tuning_of(0).is_needed
     wait(5s)
     if not is_repaired {
@@ -1016,19 +1058,19 @@ test "whatever the step, upkeep retries a voice with failures until it's tuned o
 
     for voice in 0..2 { expect tuning_of(voice) == tuned }
     _ = press(60)
-    _ = ask("a", [0x03, 60])
-    expect press(62) == (1, 0xFF)
+    release(60)
+    expect press(62) == Pressed { voice: 1 }
   })
 }
 
 test "with upkeep off, a voice with failures doesn't need tuning until it's next turned on" {
   after_one_failure(() => {
-    _ = ask("a", [0x08, 0, 0])
-    _ = ask("a", [0x0A, 0])
-    _ = ask("a", [0x03, 70])
+    set_condition(0, :healthy)
+    set_upkeep(0)
+    release(70)
     wait(5s)
     expect tuning_of(0) == Tuning { last: :interrupted, failures: 1 }
-    _ = ask("a", [0x0A, 100])
+    set_upkeep(100)
     expect tuning_of(0).is_needed
   })
 }
@@ -1068,15 +1110,15 @@ test "a watcher gets every table, even of a voice that starts over each time tha
 
 test "a watcher is told of a success that changes no record, table or tuned warmth" {
   from_power_on("--voices 1 --warm-up 10h", on => {
-    _ = ask("a", [0x0A, 1])
+    set_upkeep(1)
     wait_until(on + 178s)
-    _ = ask("a", [0x06])
+    tune_all()
     wait_until(on + 180s)  // The warmth reaches 1 during the next calibration.
-    corrections = ask("a", [0x05, 0])
-    _ = ask("a", [0x06])
-    _ = write_bytes("editor", frame([0x09]), 1s)
+    corrections = table_of(0)
+    tune_all()
+    watch("editor")
     expect changes("editor", 1s) == [[:calibrating]]
-    expect ask("a", [0x05, 0]) == corrections and ask("a", [0x0B]) == [0x8A, 1, 1, 1, 0]
+    expect table_of(0) == corrections and ask("a", [0x0B]) == [0x8A, 1, 1, 1, 0]
   })
 }
 
