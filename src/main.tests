@@ -1,147 +1,36 @@
-// These tests run the real main on a simulated network and clock. They spell out the bytes of
-// PROTOCOL.md, and don't use the server's own encoder.
-import cursor
+// A scene runs the real main on a simulated network and clock. This file has the ways to start one.
 import net
 import sockets { Sockets }
 import tasks
-import server/listener { Connection }
-import server/scenarios {
-  checkpoint, close, send_sigterm, start, wait, write_bytes, write_bytes_until,
+import server/listener
+import server/scenarios { checkpoint, close, send_sigterm, start, wait, write_bytes }
+import ./scenes/client {
+  Pressed, Tuning, ask, ask_quickly, audition, awaiting_first_try, awaiting_retry_as_dead, changes,
+  error_at_press, error_in, frame, is_pedal_down, lift_pedal, note_and_pedal, play_each_voice,
+  press, press_pedal, receive, records, release, retired_as_dead, set_condition, set_upkeep, sounds,
+  states, table_of, tune_all, tune_voice, tuned, tuned_warmths, tuning_of, tunings, untuned_table,
+  voice_records, watch,
 }
 
 with scenarios
 
 const listen = "--listen 127.0.0.1:8090"
 
-fn with_options(options: Str, scene: fn()) {
+pub fn with_options(options: Str, scene: fn()) {
   scenarios.run(main, settings: "{listen} {options}".words().list(), scene)
 }
 
 fn restart_with(options: Str) { start("{listen} {options}".words().map(word => copy word)) }
 
-fn with_board(voices: Int, scene: fn()) { with_options("--voices {voices}", scene) }
+pub fn with_board(voices: Int, scene: fn()) { with_options("--voices {voices}", scene) }
 
-fn frame(body: [u8]) -> List<u8> { concat([u16(body.size).be_bytes(), body]) }
-
-// Sends one request on the named connection, and returns the body of the one frame that comes back.
-// That takes 100 ms.
-fn ask(connection: Str, request: [u8]) -> List<u8> {
-  reply = write_bytes(connection, frame(request), 1s).bytes()
-  expect reply.be16(0) == u16.of(reply.size - 2)
-  reply[2..]
+// Gives the scene the time at which the board was powered on, which is 60 ms before it begins.
+pub fn from_power_on(options: Str, scene: fn(MonotonicTime)) {
+  powered_on = Clock.monotonic()
+  with_options(options, () => scene(powered_on))
 }
 
-// The cases of these three are in the order of their codes.
-type VoiceState = silent | held | fading | sustained | calibrating | retired
-type LastCalibration = untried | tuned | interrupted | no_signal | out_of_range | unsteady
-type Condition = healthy | dead | stuck | unstable
-
-// The fields of a voice record that say how far its tuning has got.
-data Tuning {
-  state: VoiceState = :silent,
-  is_needed: Bool = false,
-  last: LastCalibration = :untried,
-  failures: u8 = 0,
-}
-
-const awaiting_first_try: Tuning = Tuning { is_needed: true }
-const awaiting_retry_as_dead: Tuning = Tuning { is_needed: true, last: :no_signal, failures: 1 }
-const tuned: Tuning = Tuning { last: :tuned }
-const retired_as_dead: Tuning = Tuning { state: :retired, last: :no_signal, failures: 3 }
-
-data VoiceRecord { note: u8?, pitch_error: Int?, tuning: Tuning, condition: Condition }
-
-fn VoiceRecord.state(self) -> VoiceState { @tuning.state }
-
-// The voice records of a STATUS or a CHANGED.
-fn records(status: [u8]) -> List<VoiceRecord> {
-  status[4..].chunks(10).map(bytes => {
-    [state, note, _, _, _, _, needs_tuning, last, failures, condition] =
-      bytes else panic("a voice record has ten bytes")
-    expect needs_tuning <= 1
-    VoiceRecord {
-      note: optional_note(note),
-      pitch_error: optional_error(bytes[2..6]),
-      tuning: Tuning {
-        state: VoiceState.all[state],
-        is_needed: needs_tuning == 1,
-        last: LastCalibration.all[last],
-        failures,
-      },
-      condition: Condition.all[condition],
-    }
-  })
-}
-
-fn optional_note(byte: u8) -> u8? {
-  if byte == 0xFF { none } else { byte }
-}
-
-fn optional_error(bytes: [u8]) -> Int? {
-  bits = bytes.be32(0) else panic("a pitch error has four bytes")
-  if bits == 0x8000_0000 { none } else { Int(i32.wrap(bits)) }
-}
-
-// The pitch error in a PRESSED, of a note that can be heard.
-fn error_in(pressed: [u8]) -> Int { optional_error(pressed[4..]) else panic("it has no pitch") }
-
-fn voice_records() -> List<VoiceRecord> { records(ask("observer", [0x01])) }
-
-fn states() -> List<VoiceState> { voice_records().map(record => record.state()) }
-
-// Each voice's state and note.
-fn sounds() -> List<(VoiceState, u8?)> {
-  voice_records().map(record => (record.state(), record.note))
-}
-
-fn tunings() -> List<Tuning> { voice_records().map(record => record.tuning) }
-
-fn tuning_of(voice: Int) -> Tuning { tunings()[voice] }
-
-fn tuned_warmths() -> List<u8> { ask("a", [0x0B])[4..] }
-
-// The whole TABLE reply.
-fn table_of(voice: u8) -> List<u8> { ask("a", [0x05, voice]) }
-
-// The voice that a note got, and the note that it cut off there.
-data Pressed { voice: u8, cut_off: u8? = none }
-
-fn pressed_from(reply: [u8], note: u8) -> Pressed {
-  expect reply[..2] == [0x82, note]
-  Pressed { voice: reply[2], cut_off: optional_note(reply[3]) }
-}
-
-// These each send one request, which has to be accepted. `by` names the connection.
-
-fn press(note: u8, by: Str = "a") -> Pressed { pressed_from(ask(by, [0x02, note]), note) }
-
-fn error_at_press(note: u8) -> Int { error_in(ask("a", [0x02, note])) }
-
-fn audition(note: u8, voice: u8, by: Str = "a") -> Pressed {
-  pressed_from(ask(by, [0x0C, note, voice]), note)
-}
-
-fn release(note: u8) { expect ask("a", [0x03, note])[..2] == [0x83, note] }
-
-fn press_pedal(by: Str = "a") { expect ask(by, [0x04, 1]) == [0x84, 1] }
-
-fn lift_pedal(by: Str = "a") { expect ask(by, [0x04, 0]) == [0x84, 0] }
-
-fn tune_all(by: Str = "a") { expect ask(by, [0x06])[0] == 0x86 }
-
-fn tune_voice(voice: u8) { expect ask("a", [0x07, voice])[0] == 0x86 }
-
-fn set_condition(voice: u8, condition: Condition) {
-  code = u8(Int(condition))
-  expect ask("a", [0x08, voice, code]) == [0x88, voice, code]
-}
-
-fn set_upkeep(step: u8) { expect ask("a", [0x0A, step])[..2] == [0x8A, step] }
-
-// This also reads the CHANGED that comes at once.
-fn watch(connection: Str) {
-  expect write_bytes(connection, frame([0x09]), 1s).bytes().starts_with(frame([0x89]))
-}
+pub fn wait_until(time: MonotonicTime) { wait(time - Clock.monotonic()) }
 
 test "a new board is cold and silent" {
   with_board(1, () => {
@@ -224,10 +113,6 @@ test "a fade takes as long as --release says" {
     expect states()[0] == :silent
   })
 }
-
-const note_and_pedal: List<u8> = frame([0x02, 60]) + frame([0x04, 1])
-
-fn is_pedal_down() -> Bool { ask("observer", [0x01])[2] == 1 }
 
 fn is_still_holding() -> Bool { states()[..2] == [:held, :held] and is_pedal_down() }
 
@@ -338,13 +223,6 @@ test "a watcher that misses a frame is set to be dropped in 190 s, and then just
   })
 }
 
-// The TABLE of a voice that has never been tuned.
-fn untuned_table(voice: u8) -> List<u8> {
-  var reply: List<u8> = [0x85, voice]
-  for octave in 0..12 { reply.put_be16(u16(6400 + 4800 * octave)) }
-  reply
-}
-
 test "an untuned voice's table has a perfect oscillator's control numbers" {
   with_board(2, () => {
     expect table_of(1) == untuned_table(1)
@@ -367,18 +245,6 @@ test "silent voices are tuned while a note plays, and its voice is tuned after i
     expect table_of(0) != untuned
     expect error_at_press(119).abs() <= 300
     expect error_at_press(120).abs() <= 300
-  })
-}
-
-// Plays middle C on each voice in turn, and returns their pitch errors.
-fn play_each_voice(voices: Int) -> List<Int> {
-  List.filled_by(voices, voice => {
-    pressed = ask("a", [0x02, 60])
-    expect Int(pressed[2]) == voice
-    expect voice_records()[voice].pitch_error == error_in(pressed)
-    release(60)
-    wait(500ms)
-    error_in(pressed)
   })
 }
 
@@ -461,20 +327,6 @@ test "a repair interrupts just its own voice's calibration, and the next voice t
   })
 }
 
-// Reads a watcher's connection for a while, and returns the voices' states from each CHANGED.
-fn changes(connection: Str, time: Duration) -> List<List<VoiceState>> {
-  input = write_bytes_until(connection, [], time, _ => false).bytes()
-  var reader = cursor.new(input), seen = List<List<VoiceState>>()
-  while not reader.is_at_end() {
-    size = reader.be16()
-    body = reader.bytes(size)
-    expect body[0] == 0xC1
-    seen.push(records(body).map(record => record.state()))
-  }
-
-  seen
-}
-
 test "a watcher is sent the status at once, and then each change but drift" {
   with_board(1, () => {
     status = ask("editor", [0x01])
@@ -502,14 +354,6 @@ test "a watcher that stops reading delays nobody, and ends up with the latest st
     expect seen.last() == states()
   })
 }
-
-// Gives the scene the time at which the board was powered on, which is 60 ms before it begins.
-fn from_power_on(options: Str, scene: fn(MonotonicTime)) {
-  powered_on = Clock.monotonic()
-  with_options(options, () => scene(powered_on))
-}
-
-fn wait_until(time: MonotonicTime) { wait(time - Clock.monotonic()) }
 
 test "a voice that's repaired during the wait is tuned, with no failures" {
   from_power_on("--voices 1 --warm-up 3s --seed 6", on => {
@@ -885,17 +729,6 @@ test "of two auditions that race for a voice or for a note, just one is played" 
     close("caller-{loser}")
     expect sounds()[voice] == (:held, note) and states()[1 - voice] == :silent
   })
-}
-
-// Like `ask`, for a caller that has to keep time. It returns as soon as the reply has arrived.
-fn ask_quickly(edit caller: Connection, request: [u8]) -> List<u8> {
-  caller.send(frame(request))
-  receive(edit caller)
-}
-
-fn receive(edit caller: Connection) -> List<u8> {
-  size = caller.read_exact(2).be16(0) else panic("two bytes were read")
-  caller.read_exact(size)
 }
 
 test "upkeep tunes an arpeggio whose notes come round before they've faded, and cuts none off" {
