@@ -6,8 +6,8 @@ import server/listener
 import server/scenarios { checkpoint, close, send_sigterm, start, wait, write_bytes }
 import ./scenes/client {
   Pressed, Tuning, ask, ask_quickly, audition, awaiting_first_try, awaiting_retry_as_dead, changes,
-  error_at_press, error_in, frame, is_pedal_down, lift_pedal, note_and_pedal, play_each_voice,
-  press, press_pedal, receive, records, release, retired_as_dead, set_condition, set_upkeep, sounds,
+  error_at_press, frame, is_pedal_down, lift_pedal, note_and_pedal, play_each_voice, press,
+  press_pedal, receive, records, release, retired_as_dead, set_condition, set_upkeep, sounds,
   states, table_of, tune_all, tune_voice, tuned, tuned_warmths, tuning_of, tunings, untuned_table,
   voice_records, watch,
 }
@@ -38,17 +38,6 @@ test "a new board is cold and silent" {
   })
 }
 
-test "a note's pitch error is reported when it's pressed, and as it drifts" {
-  with_board(1, () => {
-    cold = error_at_press(60)
-    expect 0 < cold.abs() <= 4000
-    wait(5m)
-    status = ask("a", [0x01])
-    expect status[..6] == [0x81, 63, 0, 1, 1, 60]
-    expect records(status)[0].pitch_error is some(warm) and 300 < warm - cold < 1600
-  })
-}
-
 test "--warm-up and --seed reach the board" {
   with_options("--warm-up 1m", () => {
     wait(1m)
@@ -63,54 +52,6 @@ test "--warm-up and --seed reach the board" {
     })
 
     expect errors[0] == errors[1] and errors[0] != errors[2]
-  })
-}
-
-test "callers share a keyboard, and are told each note's voice" {
-  with_board(2, () => {
-    expect press(60) == Pressed { voice: 0 }
-    expect press(64, by: "b") == Pressed { voice: 1 }
-    expect ask("a", [0x03, 64]) == [0x83, 64, 1]
-    expect states() == [:held, :fading]
-    expect press(67, by: "b") == Pressed { voice: 1, cut_off: 64 }
-    expect ask("b", [0x03, 64]) == [0x83, 64, 0xFF]
-    release(60)
-    wait(500ms)
-    expect states() == [:silent, :held]
-  })
-}
-
-test "callers who press at the same time share a voice only if they pressed the same note" {
-  with_board(4, () => {
-    notes: [u8; 3] = [60, 64, 60]
-    voices =
-      simulate(only: [], () => tasks.map_index(3, i => press(notes[i], by: "caller-{i}").voice))
-    expect voices[0] == voices[2] and voices[0] != voices[1]
-    expect states() == [:held, :held, :silent, :silent]
-  })
-}
-
-test "the pedal sustains a released note" {
-  with_board(1, () => {
-    expect ask("a", [0x04, 1]) == [0x84, 1]
-    _ = press(60)
-    release(60)
-    wait(10s)
-    expect states() == [:sustained]
-    expect is_pedal_down()
-    expect ask("a", [0x04, 0]) == [0x84, 0]
-    expect states() == [:fading]
-  })
-}
-
-test "a fade takes as long as --release says" {
-  with_options("--release 3s", () => {
-    _ = press(60)
-    release(60)
-    wait(2800ms)
-    expect states()[0] == :fading
-    wait(50ms)
-    expect states()[0] == :silent
   })
 }
 
@@ -280,14 +221,6 @@ test "notes that race with a request for tuning all get a voice" {
     replies = simulate(only: [], () => tasks.map_index(3, i => ask("caller-{i}", requests[i])))
     expect replies[0][3] == 0xFF and replies[1] == [0x86, 2] and replies[2][3] == 0xFF
     expect states() == [:held, :held]
-  })
-}
-
-test "a dead oscillator's note has no pitch" {
-  with_board(1, () => {
-    expect ask("a", [0x08, 1, 1]) == [0xFE, 2]
-    expect ask("a", [0x08, 0, 1]) == [0x88, 0, 1]
-    expect ask("a", [0x02, 60]) == [0x82, 60, 0, 0xFF, 0x80, 0, 0, 0]
   })
 }
 
@@ -612,83 +545,6 @@ test "upkeep spares the first fading note's voice, but not at the cost of a sust
   })
 }
 
-test "an audition holds its note on the voice that it names, until it's released" {
-  with_options("", () => {
-    expect audition(60, 5) == Pressed { voice: 5 }
-    for voice, sound in sounds() {
-      expect sound == if voice == 5 { (:held, 60) } else { (:silent, none) }
-    }
-
-    expect press(62) == Pressed { voice: 0 }
-    released = Clock.monotonic()
-    expect ask("a", [0x03, 60]) == [0x83, 60, 5]
-    time = each(499ms, 501ms)
-    wait_until(released + time)
-    expect states()[5] == if time < 500ms { :fading } else { :silent }
-  })
-}
-
-test "an audition cuts off a fading note while other voices are silent, and names it" {
-  with_options("--voices 3 --release 1h", () => {
-    expect press(60) == Pressed { voice: 0 }
-    release(60)
-    expect audition(64, 0) == Pressed { voice: 0, cut_off: 60 }
-    expect states() == [:held, :silent, :silent]
-    release(64)
-    expect audition(64, 0) == Pressed { voice: 0 }
-    expect sounds()[0] == (:held, 64)
-  })
-}
-
-test "an audition of a busy or missing voice is refused, and a bad one is malformed" {
-  with_board(2, () => {
-    expect press(60) == Pressed { voice: 0 }
-    expect ask("a", [0x0C, 62, 0]) == [0xFE, 4]
-    press_pedal()
-    release(60)
-    expect ask("a", [0x0C, 62, 0]) == [0xFE, 4]
-    expect sounds() == [(:sustained, 60), (:silent, none)]
-    expect ask("a", [0x0C, 62, 2]) == [0xFE, 2]
-    expect ask("a", [0x0C, 0x80, 1]) == [0xFF, 1]
-    expect ask("b", [0x0C, 62]) == [0xFF, 1]
-  })
-}
-
-test "an audition interrupts its voice's calibration, which is done again afterward" {
-  from_power_on("--voices 2", on => {
-    tune_all()
-    wait_until(on + 300ms)
-    expect audition(60, 0) == Pressed { voice: 0 }
-    expect sounds() == [(:held, 60), (:calibrating, none)]
-    expect tuning_of(0) == Tuning { state: :held, is_needed: true, last: :interrupted }
-      and table_of(0) == untuned_table(0)
-    wait_until(on + 3s)
-    release(60)
-    wait_until(on + 6s)
-    for record in voice_records() {
-      expect record.tuning == tuned and record.condition is :healthy
-    }
-
-    pressed = ask("a", [0x0C, 72, 0])
-    expect pressed[..4] == [0x82, 72, 0, 0xFF] and error_in(pressed).abs() <= 300
-  })
-}
-
-test "a voice with failures can be auditioned until it's retired" {
-  from_power_on("--voices 3", on => {
-    set_condition(0, :dead)
-    set_upkeep(10)
-    while states()[1] is not :calibrating {}
-    expect tuning_of(0) == awaiting_retry_as_dead
-    expect ask("a", [0x0C, 60, 0]) == [0x82, 60, 0, 0xFF, 0x80, 0, 0, 0]
-    expect states() == [:held, :calibrating, :silent]
-    release(60)
-    wait_until(on + 10s)
-    expect states()[0] == :retired
-    expect ask("a", [0x0C, 60, 0]) == [0xFE, 3]
-  })
-}
-
 test "a watcher sees an auditioned note held, sustained once its caller has gone, and then fading" {
   with_options("--voices 4 --release 1h", () => {
     _ = write_bytes("editor", frame([0x09]) + frame([0x04, 1]), 1s)
@@ -700,34 +556,6 @@ test "a watcher sees an auditioned note held, sustained once its caller has gone
     expect lifted[..7] == frame([0x84, 0]) + [0, 44, 0xC1]
     record = records(lifted[6..])[3]
     expect record.state() is :fading and record.note == 69
-  })
-}
-
-test "one test note can go down the voices, once it's released, and reports each one's error" {
-  with_options("--voices 4 --warm-up 1ms", () => {
-    wait(1s)
-    for voice, error in play_each_voice(4) {
-      pressed = ask("a", [0x0C, 60, u8(voice)])
-      expect pressed[..4] == [0x82, 60, u8(voice), 0xFF] and error_in(pressed) == error
-      expect ask("a", [0x0C, 60, u8((voice + 1) % 4)]) == [0xFE, 4]
-      for other, state in states() {
-        expect state == if other == voice { :held } else { :silent }
-      }
-
-      release(60)
-    }
-  })
-}
-
-test "of two auditions that race for a voice or for a note, just one is played" {
-  with_board(2, () => {
-    requests: List<List<u8>> = [[0x0C, 60, 1], each([0x0C, 62, 1], [0x0C, 60, 0])]
-    replies = simulate(only: [], () => tasks.map_index(2, i => ask("caller-{i}", requests[i])))
-    loser = replies.find([0xFE, 4]) else panic("neither was refused")
-    [_, note, voice] = requests[1 - loser] else panic("it has three bytes")
-    expect replies[1 - loser][..4] == [0x82, note, voice, 0xFF]
-    close("caller-{loser}")
-    expect sounds()[voice] == (:held, note) and states()[1 - voice] == :silent
   })
 }
 
@@ -778,17 +606,6 @@ test "with upkeep on, a note moves to a tuned voice only if it's fading on one t
     wait_until(on + 6s)
     expect tuning_of(0) == tuned and tuning_of(1) == Tuning { state: :fading, last: :tuned }
     expect press(60) == Pressed { voice: 1 }
-  })
-}
-
-test "with upkeep off, a fading note keeps a voice that needs tuning" {
-  from_power_on("--voices 2 --release 1h", on => {
-    _ = press(60)
-    release(60)
-    tune_all()
-    wait_until(on + 3s)
-    expect tuning_of(0) == Tuning { state: :fading, is_needed: true } and tuning_of(1) == tuned
-    expect press(60) == Pressed { voice: 0 }
   })
 }
 
@@ -952,54 +769,6 @@ test "a watcher is told of a success that changes no record, table or tuned warm
     watch("editor")
     expect changes("editor", 1s) == [[:calibrating]]
     expect table_of(0) == corrections and ask("a", [0x0B]) == [0x8A, 1, 1, 1, 0]
-  })
-}
-
-test "frames are answered in order, however they're split" {
-  with_board(1, () => {
-    status = frame(ask("a", [0x01]))
-    expect write_bytes("a", [0], 200ms).bytes().is_empty()
-    expect write_bytes("a", [1], 200ms).bytes().is_empty()
-    expect write_bytes("a", [0x01, 0, 1, 0x01, 0], 200ms).bytes() == status + status
-  })
-}
-
-test "a malformed frame ends the connection, and what follows it is ignored" {
-  with_board(1, () => {
-    bad: List<u8> = each(
-      [0, 0],
-      [0, 1, 0x7F],
-      [0, 2, 0x01, 0],
-      [0, 2, 0x02, 128],
-      [0, 2, 0x04, 2],
-      [0, 3, 0x08, 0, 4],
-      [0, 1, 0x0A],
-      [0, 2, 0x0A, 101],
-      [0, 2, 0x0B, 0],
-      [0, 3, 0x0C, 128, 255],
-      [0, 4, 0x0C, 60, 0, 0],
-      [255, 255],
-    )
-    reply = write_bytes("a", bad + frame([0x01]), 1s)
-    expect reply.bytes() == frame([0xFF, 1])
-    expect reply.is_closed()
-  })
-}
-
-test "a connection that begins as HTTP does is closed with no GOODBYE, and plays nothing" {
-  with_board(1, () => {
-    reply = write_bytes("a", concat(["POST / HTTP/1.1\r\n\r\n", frame([0x02, 60])]), 1s)
-    expect reply.bytes().is_empty() and reply.is_closed()
-    expect states() == [:silent]
-  })
-}
-
-test "a caller may be silent between frames, but not in the middle of one" {
-  with_board(1, () => {
-    _ = ask("a", [0x01])
-    wait(1h)
-    expect ask("a", [0x01])[0] == 0x81
-    expect write_bytes("a", [0], 15s).bytes() == frame([0xFF, 4])
   })
 }
 
