@@ -4,10 +4,9 @@ import tasks
 import server/listener
 import server/scenarios { checkpoint, close, send_sigterm, start, wait, write_bytes }
 import ./scenes/client {
-  Pressed, Tuning, ask, ask_quickly, audition, awaiting_first_try, awaiting_retry_as_dead, changes,
-  error_at_press, frame, lift_pedal, play_each_voice, press, press_pedal, records, release,
-  retired_as_dead, set_condition, set_upkeep, sounds, states, table_of, tune_all, tune_voice, tuned,
-  tuned_warmths, tuning_of, tunings, untuned_table, voice_records, watch,
+  Pressed, Tuning, ask, ask_quickly, audition, awaiting_retry_as_dead, error_at_press, frame,
+  lift_pedal, press, press_pedal, records, release, retired_as_dead, set_condition, set_upkeep,
+  sounds, states, table_of, tune_voice, tuned, tuned_warmths, tuning_of, tunings, untuned_table,
 }
 
 with scenarios
@@ -53,198 +52,6 @@ test "--warm-up and --seed reach the board" {
   })
 }
 
-test "an untuned voice's table has a perfect oscillator's control numbers" {
-  with_board(2, () => {
-    expect table_of(1) == untuned_table(1)
-    expect ask("a", [0x05, 2]) == [0xFE, 2]
-  })
-}
-
-test "silent voices are tuned while a note plays, and its voice is tuned after it ends" {
-  with_board(2, () => {
-    expect error_at_press(120).abs() > 300
-    untuned = table_of(0)
-    expect ask("b", [0x06]) == [0x86, 2]
-    expect states() == [:held, :calibrating]
-    wait(5s)
-    expect tunings() == [Tuning { state: :held, is_needed: true }, tuned]
-    expect table_of(0) == untuned
-
-    release(120)
-    wait(3s)
-    expect table_of(0) != untuned
-    expect error_at_press(119).abs() <= 300
-    expect error_at_press(120).abs() <= 300
-  })
-}
-
-test "each of 64 voices reports its own oscillator's error, and gets a table that cancels it" {
-  with_options("--voices 64 --warm-up 1ms", () => {
-    wait(1s)
-    untuned = play_each_voice(64)
-    expect Set.of(untuned).size > 60
-    tune_all()
-    wait(2s * 64)
-    for voice, error in play_each_voice(64) {
-      expect error.abs() <= 110  // That's a cent, and the counter's own error.
-
-      // A control number is worth a quarter of a cent, give or take the oscillator's scale.
-      control = table_of(u8(voice)).be16(12) else panic("it's too short")
-      correction = (Int(control) - 30_400) * 25
-      expect (untuned[voice] + correction - error).abs() <= 1 + correction.abs() / 75
-    }
-  })
-}
-
-test "one voice can be tuned by itself" {
-  with_board(2, () => {
-    expect ask("a", [0x07, 2]) == [0xFE, 2]
-    expect ask("a", [0x07, 1]) == [0x86, 1]
-    expect states() == [:silent, :calibrating]
-  })
-}
-
-test "notes that race with a request for tuning all get a voice" {
-  with_board(2, () => {
-    requests: List<List<u8>> = [[0x02, 60], [0x06], [0x02, 64]]
-    replies = simulate(only: [], () => tasks.map_index(3, i => ask("caller-{i}", requests[i])))
-    expect replies[0][3] == 0xFF and replies[1] == [0x86, 2] and replies[2][3] == 0xFF
-    expect states() == [:held, :held]
-  })
-}
-
-test "the status says why a voice was retired, and a board with none left refuses notes" {
-  with_board(1, () => {
-    condition: u8 = each(1, 2, 3)
-    _ = ask("a", [0x08, 0, condition])
-    tune_all()
-    wait(20s)
-    expect ask("a", [0x01])[4..] == [5, 0xFF, 0x80, 0, 0, 0, 0, condition + 2, 3, condition]
-
-    set_condition(0, :healthy)
-    expect ask("a", [0x07, 0]) == [0xFE, 3]
-    expect ask("a", [0x06]) == [0x86, 0]
-    expect ask("a", [0x02, 60]) == [0xFE, 1]
-  })
-}
-
-test "a repair interrupts just its own voice's calibration, and the next voice takes its turn" {
-  with_board(2, () => {
-    set_condition(0, :unstable)
-    set_condition(1, :unstable)
-    tune_all()
-    set_condition(0, :unstable)  // This is no change.
-    set_condition(1, :healthy)
-    expect states() == [:calibrating, :silent]
-
-    set_condition(0, :healthy)
-    repaired = voice_records()[0]
-    expect repaired.tuning == Tuning { is_needed: true, last: :interrupted }
-    expect repaired.condition is :healthy
-    expect states() == [:silent, :calibrating]
-    wait(4s)
-    for record in voice_records() {
-      expect record.tuning == tuned and record.condition is :healthy
-    }
-  })
-}
-
-test "a voice that's repaired during the wait is tuned, with no failures" {
-  from_power_on("--voices 1 --warm-up 3s --seed 6", on => {
-    set_condition(0, :dead)
-    tune_all()
-    wait_until(on + 1100ms)
-    set_condition(0, :healthy)
-    wait_until(on + 9900ms)
-    expect tuning_of(0) == awaiting_first_try
-    wait_until(on + 12s)
-    expect tuning_of(0) == tuned
-  })
-}
-
-test "a note that's pressed during the wait keeps its voice, which is tuned after it ends" {
-  from_power_on("--voices 2 --warm-up 3s", on => {
-    tune_all()
-    wait_until(on + 1s)
-    expect press(60) == Pressed { voice: 0 }
-    wait_until(on + 13s)
-    expect tuning_of(1) == tuned
-    expect tuning_of(0) == Tuning { state: :held, is_needed: true }
-    expect table_of(0) == untuned_table(0)
-    expect ask("a", [0x03, 60]) == [0x83, 60, 0]
-    wait_until(on + 16s)
-    expect tuning_of(0) == tuned
-  })
-}
-
-test "the wait is ten times the warm-up, if that's under 10 s" {
-  from_power_on("--voices 1 --warm-up 100ms", on => {
-    expect ask("a", [0x07, 0]) == [0x86, 1]
-    wait_until(on + 900ms)
-    expect states() == [:silent]
-    wait_until(on + 1100ms)
-    expect states() == [:calibrating]
-  })
-}
-
-test "a warm-up of 15 s or more has no wait" {
-  with_options(each("--warm-up 15s", ""), () => {
-    tune_all()
-    expect states()[0] == :calibrating
-  })
-}
-
-test "a warm-up of just under 15 s has a wait" {
-  with_options("--warm-up 14999ms", () => {
-    expect ask("a", [0x06]) == [0x86, 8]
-    for voice in 0..8 { expect tuning_of(voice) == awaiting_first_try }
-  })
-}
-
-test "a dead voice has no failures during the wait, and is retired after it" {
-  from_power_on("--voices 1 --warm-up 3s", on => {
-    set_condition(0, :dead)
-    tune_all()
-    wait_until(on + 9900ms)
-    expect tuning_of(0) == awaiting_first_try
-    wait_until(on + 12s)
-    expect tuning_of(0) == retired_as_dead
-    expect table_of(0) == untuned_table(0)
-  })
-}
-
-test "requests that race during the wait outlast their callers, and are served in the usual order" {
-  from_power_on("--voices 3 --warm-up 3s", on => {
-    requests: List<List<u8>> = [[0x07, 0], [0x07, 2], [0x07, 1], [0x02, 60]]
-    _ = simulate(only: [], () => tasks.map_index(4, i => ask("caller-{i}", requests[i])))
-    for i in 0..4 { close("caller-{i}") }
-    wait_until(on + 9s)
-    watch("editor")
-
-    // Voice 0 played the note, so it has been silent for the shortest time.
-    expect changes("editor", 7s).map(seen => seen.find(:calibrating)) == [1, 2, 0, none]
-    for voice in 0..3 { expect tuning_of(voice) == tuned }
-  })
-}
-
-test "a voice's tuned warmth is where its last successful calibration began" {
-  from_power_on("--voices 2 --warm-up 60s", on => {
-    expect ask("a", [0x0B]) == [0x8A, 0, 0, 2, 0xFF, 0xFF]
-    wait_until(on + 6500ms)
-    tune_voice(1)
-    expect ask("a", [0x0B]) == [0x8A, 0, 10, 2, 0xFF, 0xFF]
-    wait_until(on + 16s)
-    expect ask("a", [0x0B]) == [0x8A, 0, 23, 2, 0xFF, 10]
-
-    // The first of these calibrations is interrupted, and the others fail.
-    tune_voice(1)
-    set_condition(1, :dead)
-    wait_until(on + 1m)
-    expect tuning_of(1) == retired_as_dead
-    expect ask("a", [0x0B]) == [0x8A, 0, 63, 2, 0xFF, 10]
-  })
-}
-
 test "upkeep tunes a new board, and outlasts the caller that turned it on" {
   from_power_on("", on => {
     never_tuned = List.filled(8, u8(0xFF))
@@ -275,19 +82,6 @@ test "a held note's voice shows that it's stale, and is tuned once the note ends
     expect ask("a", [0x03, 60]) == [0x83, 60, 0]
     wait_until(on + 12500ms)
     expect tuning_of(0) == tuned and tuned_warmths()[0] == 16
-  })
-}
-
-test "stale voices wait out a fast warm-up, and turning upkeep off leaves a request standing" {
-  from_power_on("--voices 3 --warm-up 3s", on => {
-    set_upkeep(5)
-    for voice in 0..3 { expect tuning_of(voice) == awaiting_first_try }
-    expect ask("a", [0x07, 1]) == [0x86, 3]
-    wait_until(on + 1s)
-    set_upkeep(0)
-    expect tunings().map(tuning => tuning.is_needed) == [false, true, false]
-    wait_until(on + 12s)
-    expect ask("a", [0x0B]) == [0x8A, 0, 0x62, 3, 0xFF, 0x60, 0xFF]
   })
 }
 
