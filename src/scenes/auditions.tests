@@ -4,8 +4,8 @@ import server/scenarios { close, wait }
 import ../main { from_power_on, wait_until, with_board, with_options }
 import ./client {
   Pressed, Tuning, ask, audition, awaiting_retry_as_dead, error_in, play_each_voice, press,
-  press_pedal, release, set_condition, set_upkeep, sounds, states, table_of, tune_all, tuned,
-  tuning_of, untuned_table, voice_records,
+  press_pedal, release, set_condition, set_upkeep, sounds, states, table_of, tune_all, tune_voice,
+  tuned, tuning_of, untuned_table, voice_records,
 }
 
 with scenarios
@@ -100,6 +100,20 @@ test "one test note can go down the voices, once it's released, and reports each
 
       release(60)
     }
+  })
+}
+
+test "another caller's pedal keeps a test note on its voice, which is tuned once the note moves" {
+  with_options("--voices 2 --release 1h", () => {
+    press_pedal(by: "player")
+    _ = audition(69, 0)
+    release(69)
+    tune_voice(0)
+    expect ask("a", [0x0C, 69, 1]) == [0xFE, 4]
+    expect ask("a", [0x0C, 69, 2]) == [0xFE, 2]
+    close("player")
+    expect audition(69, 1) == Pressed { voice: 1 }
+    expect sounds()[0] == (:calibrating, none)
   })
 }
 

@@ -36,9 +36,11 @@ test "a malformed frame ends the connection, and what follows it is ignored" {
   })
 }
 
-test "a connection that begins as HTTP does is closed with no GOODBYE, and plays nothing" {
+test "a connection that begins as HTTP or STUN does is closed with no GOODBYE, and plays nothing" {
   with_board(1, () => {
-    reply = write_bytes("a", concat(["POST / HTTP/1.1\r\n\r\n", frame([0x02, 60])]), 1s)
+    stun: List<u8> = [0, 1, 0, 0, 0x21, 0x12, 0xA4, 0x42] + List.filled(12, u8(0))
+    opening = each(copy "POST / HTTP/1.1\r\n\r\n".bytes, stun)
+    reply = write_bytes("a", opening + frame([0x02, 60]), 1s)
     expect reply.bytes().is_empty() and reply.is_closed()
     expect states() == [:silent]
   })

@@ -3,8 +3,8 @@ import tasks
 import server/scenarios { wait }
 import ../main { from_power_on, wait_until, with_board, with_options }
 import ./client {
-  Pressed, Tuning, ask, error_at_press, is_pedal_down, press, records, release, states, tune_all,
-  tuned, tuning_of,
+  Pressed, Tuning, ask, error_at_press, is_pedal_down, press, records, release, set_condition,
+  states, tune_all, tuned, tuning_of,
 }
 
 with scenarios
@@ -28,6 +28,15 @@ test "a dead oscillator's note has no pitch" {
   })
 }
 
+test "a stuck oscillator plays its middle C for every note" {
+  with_options("--voices 1 --warm-up 1ms", () => {
+    wait(1s)
+    expect error_at_press(60) == 3109
+    set_condition(0, :stuck)
+    expect [u8(60), 72, 48].map(note => error_at_press(note)) == [3109, -116_891, 123_109]
+  })
+}
+
 test "callers share a keyboard, and are told each note's voice" {
   with_board(2, () => {
     expect press(60) == Pressed { voice: 0 }
@@ -39,6 +48,15 @@ test "callers share a keyboard, and are told each note's voice" {
     release(60)
     wait(500ms)
     expect states() == [:silent, :held]
+  })
+}
+
+test "a held note that another caller presses again is the last to be cut off" {
+  with_board(2, () => {
+    for note in [u8(60), 62] { _ = press(note) }
+    _ = press(60, by: "b")
+    expect press(64) == Pressed { voice: 1, cut_off: 62 }
+    expect ask("a", [0x03, 62]) == [0x83, 62, 0xFF]
   })
 }
 

@@ -52,6 +52,21 @@ test "each of 64 voices reports its own oscillator's error, and gets a table tha
   })
 }
 
+test "a warm board's pitch error, and the table that corrects it, are the same in every run" {
+  with_options("--voices 2 --warm-up 1ms", () => {
+    wait(1s)
+    expect ask("a", [0x0C, 69, 1]) == [0x82, 69, 1, 0xFF, 0xFF, 0xFF, 0xF9, 0xC2]
+    release(69)
+    tune_voice(1)
+    wait(3s)
+    controls: List<u16> = [
+      6668, 11430, 16195, 20959, 25724, 30489, 35256, 40025, 44799, 49584, 54389, 59236,
+    ]
+    expect table_of(1) == [0x85, 1] + controls.flat_map(control => control.be_bytes())
+    expect ask("a", [0x0C, 69, 1]) == [0x82, 69, 1, 0xFF, 0, 0, 0, 0x0D]
+  })
+}
+
 test "one voice can be tuned by itself" {
   with_board(2, () => {
     expect ask("a", [0x07, 2]) == [0xFE, 2]

@@ -124,6 +124,24 @@ test "with upkeep off, a voice with failures doesn't need tuning until it's next
   })
 }
 
+test "upkeep doesn't notice a voice that dies once the board is warm, but a request retires it" {
+  with_options("--voices 2 --warm-up 1ms", () => {
+    wait(1s)
+    set_upkeep(1)
+    wait(4s)
+    corrections = table_of(0)
+    set_condition(0, :dead)
+    wait(3s)
+    expect tuning_of(0) == tuned
+    expect ask("a", [0x02, 60]) == [0x82, 60, 0, 0xFF, 0x80, 0, 0, 0]
+
+    release(60)
+    expect ask("a", [0x07, 0]) == [0x86, 1]
+    wait(3s)
+    expect tuning_of(0) == retired_as_dead and table_of(0) == corrections
+  })
+}
+
 test "with upkeep on, notes take the tuned voice, the untuned, the fading, and then the spared" {
   with_options("--voices 4 --release 1h", () => {
     set_condition(0, :dead)

@@ -60,6 +60,21 @@ test "a watcher is sent the status at once, and then each change but drift" {
   })
 }
 
+test "each WATCH gets the status, and a pedal that's put down twice is news just once" {
+  with_board(1, () => {
+    status = ask("a", [0x01])
+    for _ in 0..2 {
+      greeting = write_bytes("a", frame([0x09]), 1s).bytes()
+      expect greeting == frame([0x89]) + frame([0xC1] + status[1..])
+    }
+
+    pedal_down = frame([0xC1, status[1], 1] + status[3..])
+    expect write_bytes("a", frame([0x04, 1]), 1s).bytes() == frame([0x84, 1]) + pedal_down
+    expect ask("a", [0x04, 1]) == [0x84, 1]
+    expect changes("a", 1s).is_empty()
+  })
+}
+
 test "a watcher that stops reading delays nobody, and ends up with the latest status" {
   with_board(64, () => {
     watch("editor")
