@@ -6,7 +6,7 @@ import ./calibration { Failure }
 import ./correction { CorrectionTable }
 import ./oscillator { Condition }
 import ./pitch { Note }
-import ./simulator { Design }
+import ./simulator { powered_on, worst_error }
 import ./status { VoiceState }
 import ./upkeep { Percent }
 import ./voice { Outcome, Voice }
@@ -141,7 +141,7 @@ fn take_random_step(edit simulator: Simulator, edit keyboard: Keyboard, edit rng
 test "tuning and faults never change which notes sound, until a voice is retired" (seed: Int) {
   var rng = random.new(seed), keyboard = Keyboard {}
   warm_up = each(1m, 3s)  // With the second, the session begins during the wait before tuning.
-  var simulator = Simulator(Design { voices: 1 + rng.below(4), seed, release: 1s, warm_up })
+  var simulator = powered_on(voices: 1 + rng.below(4), seed: seed, warm_up: warm_up)
   for _ in 0..300 {
     take_random_step(edit simulator, edit keyboard, edit rng)
     voices = Status.of(simulator).voices
@@ -159,19 +159,6 @@ test "tuning and faults never change which notes sound, until a voice is retired
   for voice in Status.of(simulator).voices {
     expect voice.state is :silent | :retired and not voice.needs_tuning
   }
-}
-
-// How far out the voice's worst note would be, if it were played now.
-fn worst_error(simulator: Simulator, index: Size) -> Int {
-  var worst = 0
-  for note in 0..128 {
-    control = simulator.board.voices[index].corrections.control(note)
-    hertz =
-      simulator.oscillators[index].frequency(control, simulator.warmth(), simulator.board.uptime)
-    worst = max(worst, pitch.error(hertz else panic("it's dead"), note).abs())
-  }
-
-  worst
 }
 
 // Checks what one step did to a voice.
@@ -193,7 +180,7 @@ fn check_tuning(was: Voice, simulator: Simulator, index: Size) {
 // Returns how the calibrations ended, of voices that already had a table of their own to lose.
 fn play_tuning_session(seed: Int) -> List<Outcome> {
   var rng = random.new(seed), keyboard = Keyboard {}, endings = List<Outcome>()
-  var simulator = Simulator(Design { voices: 1 + rng.below(4), seed, release: 1s, warm_up: 5m })
+  var simulator = powered_on(voices: 1 + rng.below(4), seed: seed)
   for _ in 0..300 {
     before = copy simulator.board.voices
     take_random_step(edit simulator, edit keyboard, edit rng)
@@ -343,7 +330,7 @@ fn Technician.send(
 test "in random sessions, upkeep tunes and assigns voices as its model does" (seed: Int) {
   var rng = random.new(seed), keyboard = Keyboard {}
   voices = VoiceCount(1 + rng.below(5))
-  var simulator = Simulator(Design { voices, seed, release: 1s, warm_up: each(3s, 15s, 1m) })
+  var simulator = powered_on(voices: voices, seed: seed, warm_up: each(3s, 15s, 1m))
   var model = Technician {
     tunings: List.filled(voices, Tuning {}),
     silent: List.filled_by(voices, index => Int(index)),
@@ -374,7 +361,7 @@ test "in random sessions, upkeep tunes and assigns voices as its model does" (se
 }
 
 test "upkeep tunes all eight voices, with no interruption, under a note every 60 ms" (seed: Int) {
-  var simulator = Simulator(Design { voices: 8, seed: each(1, seed), release: 500ms, warm_up: 5m })
+  var simulator = powered_on(voices: 8, seed: each(1, seed), release: 500ms)
   player = Caller { id: 1 }
   for ms in 0..22_000 by 4 {
     simulator.advance(1ms * ms)
@@ -391,7 +378,7 @@ test "upkeep tunes all eight voices, with no interruption, under a note every 60
 }
 
 test "any frame is either malformed or answered, and a refusal changes nothing" (fields: [u8; 2]) {
-  before = Simulator(Design { voices: 2, seed: 1, release: 1s, warm_up: 1m })
+  before = powered_on(voices: 2, warm_up: 1m)
   for kind in 0..14 {
     for size in 1..=3 {
       parsed = protocol.parse_frame([0, u8(size), u8(kind), fields[0], fields[1]])

@@ -1,6 +1,6 @@
 import ./commands
 import ./protocol { Request }
-import ./simulator { Design }
+import ./simulator { powered_on }
 
 type Requests = List<Request> where it.size <= 8
 
@@ -25,7 +25,7 @@ test "every change to a record or a table is news, as is every success, and noth
   seed: Int,
   requests: Requests,
 ) {
-  simulator = Simulator(Design { voices: each(1, 2), seed, release: 1s, warm_up: 15s })
+  simulator = powered_on(voices: each(1, 2), seed: seed, warm_up: 15s)
   announced = Status.of(simulator).without_drift()
   var state = State { simulator, powered_on: Clock.monotonic(), announced }
   for request in [Request.set_upkeep(1)] + requests {
