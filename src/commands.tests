@@ -19,44 +19,21 @@ type Keyboard {
   pedal_holders: List<Int> = [],
 }
 
-// Returns the note that had to make room.
-fn Keyboard.press(edit self, note: Note, holder: Int, room: Int) -> Note? {
-  others = @sounds.filter(sound => sound.note == note).flat_map(sound => sound.holders)
-  @sounds.retain(sound => sound.note != note)
-  @sounds.push(Sound { note, state: :held, holders: others + [holder] })
-  if @sounds.size <= room { return none }
-  oldest = @sounds.find_where(sound => sound.state is :fading)
-    else @sounds.find_where(sound => sound.state is :sustained)
-    else 0
-  @sounds.remove(oldest).note
+// The note that has to make way for this one with upkeep off, if only `room` can sound at once.
+fn Keyboard.note_to_cut_off(self, note: Note, room: Int) -> Note? {
+  if @sounds.size < room or @sounds.any(sound => sound.note == note) { return none }
+  (@notes_in(:fading) + @notes_in(:sustained) + @notes_in(:held)).first()
 }
 
-// Follows an audition of the voice at `index`, and checks its reply.
-fn Keyboard.audition(
-  edit self,
-  note: Note,
-  index: Size,
-  holder: Int,
-  voices: [Voice],
-  reply: Reply,
-) {
-  if index >= voices.size {
-    expect reply is :refused(:no_such_voice)
-    return
-  }
+// From the one whose key moved longest ago.
+fn Keyboard.notes_in(self, state: VoiceState) -> List<Note> {
+  @sounds.filter(sound => sound.state == state).map(sound => sound.note)
+}
 
-  occupant = voices[index].note()
-  lasting = @sounds.filter(sound => sound.state is not :fading).map(sound => sound.note)
-  if voices[index].is_retired() {
-    expect reply is :refused(:voice_retired)
-  } else if occupant != note and lasting.any(other => other == note or other == occupant) {
-    expect reply is :refused(:busy)
-  } else {
-    stolen = if occupant == note { none } else { occupant }
-    expect reply is :pressed(_, given, _) and given.voice == index and given.stolen == stolen
-    @sounds.retain(sound => sound.note != stolen)
-    _ = @press(note, holder, voices.size)
-  }
+fn Keyboard.press(edit self, note: Note, holder: Int, cut_off: Note?) {
+  others = @sounds.filter(sound => sound.note == note).flat_map(sound => sound.holders)
+  @sounds.retain(sound => sound.note != note and sound.note != cut_off)
+  @sounds.push(Sound { note, state: :held, holders: others + [holder] })
 }
 
 fn Keyboard.release(edit self, note: Note) {
@@ -91,6 +68,53 @@ fn Keyboard.wait(edit self, time: Duration) {
   @sounds.retain(sound => sound.fade_left > 0s)
 }
 
+fn check_audition(note: Note, index: Size, keyboard: Keyboard, voices: [Voice], reply: Reply) {
+  if index >= voices.size {
+    expect reply is :refused(:no_such_voice)
+    return
+  }
+
+  occupant = voices[index].note()
+  lasting = keyboard.notes_in(:held) + keyboard.notes_in(:sustained)
+  if voices[index].is_retired() {
+    expect reply is :refused(:voice_retired)
+  } else if occupant != note and lasting.any(other => other == note or other == occupant) {
+    expect reply is :refused(:busy)
+  } else {
+    expect reply is :pressed(_, given, _) and given.voice == index
+  }
+}
+
+// Sends a request to both the board and the keyboard, and checks the reply. It leaves the choice of
+// a PRESS's voice for its caller to check, since that depends on upkeep.
+fn send(
+  request: Request,
+  caller: Caller,
+  edit simulator: Simulator,
+  edit keyboard: Keyboard,
+) -> Reply {
+  before = copy simulator
+  voices = before.board.voices
+  reply = run(edit simulator, caller, request)
+  if reply is :refused(_) { expect simulator == before }
+  match request {
+    :press(_) if voices.all(voice => voice.is_retired()) => expect reply is :refused(:no_voice_left)
+    :press(_) => expect reply is :pressed(_, _, _)
+    :audition(note, index) => check_audition(note, index, keyboard, voices, reply)
+    :release(note) => keyboard.release(note)
+    :set_pedal(is_down) => keyboard.set_pedal(if is_down { caller.id } else { none })
+    else => {}
+  }
+
+  if request is :press(note) | :audition(note, _) and reply is :pressed(_, given, _) {
+    occupant = voices[given.voice].note()
+    expect given.stolen == if occupant == note { none } else { occupant }
+    keyboard.press(note, caller.id, cut_off: given.stolen)
+  }
+
+  reply
+}
+
 fn random_request(edit rng: random.Rng) -> Request {
   note = Note(60 + rng.below(6))
   voice = Size(rng.below(5))
@@ -122,20 +146,9 @@ fn take_random_step(edit simulator: Simulator, edit keyboard: Keyboard, edit rng
 
   room = voices.count(voice => voice.state is not :retired)
   request = random_request(edit rng)
-  before = copy simulator
-  reply = run(edit simulator, caller, request)
-  if reply is :refused(_) { expect simulator == before }
-  match request {
-    :press(_) if room == 0 => expect reply is :refused(:no_voice_left)
-    :press(note) => {
-      stolen = keyboard.press(note, caller.id, room)
-      expect reply is :pressed(_, given, _) and given.stolen == stolen
-    }
-    :audition(note, index) => keyboard.audition(note, index, caller.id, before.board.voices, reply)
-    :release(note) => keyboard.release(note)
-    :set_pedal(is_down) => keyboard.set_pedal(if is_down { caller.id } else { none })
-    else => {}
-  }
+  expected = if request is :press(note) { keyboard.note_to_cut_off(note, room) } else { none }
+  reply = send(request, caller, edit simulator, edit keyboard)
+  if request is :press(_) and reply is :pressed(_, given, _) { expect given.stolen == expected }
 }
 
 test "tuning and faults never change which notes sound, until a voice is retired" (seed: Int) {
@@ -261,14 +274,12 @@ fn Technician.follow(edit self, before: [Voice], simulator: Simulator) {
 }
 
 // The voices whose notes are in `state`, from the one whose key moved longest ago.
-fn Keyboard.voices_in(self, state: VoiceState, voices: [Voice]) -> List<Int> {
-  @sounds
-    .filter(sound => sound.state == state)
-    .filter_map(sound => voices.find_where(voice => voice.note() == sound.note))
+fn voices_in(state: VoiceState, keyboard: Keyboard, voices: [Voice]) -> List<Int> {
+  keyboard.notes_in(state).filter_map(note => voices.find_where(voice => voice.note() == note))
 }
 
 fn Technician.voice_for(self, note: Note, keyboard: Keyboard, voices: [Voice]) -> Int? {
-  fading = keyboard.voices_in(:fading, voices)
+  fading = voices_in(:fading, keyboard, voices)
   faultless = @silent.filter(index => voices[index].failures == 0)
   tuned = faultless.first_where(index => not @needs_tuning(index, voices))
   if voices.find_where(voice => voice.note() == note) is some(own) {
@@ -276,7 +287,7 @@ fn Technician.voice_for(self, note: Note, keyboard: Keyboard, voices: [Voice]) -
     return if may_move { tuned else own } else { own }
   }
 
-  last_resorts = keyboard.voices_in(:sustained, voices) + keyboard.voices_in(:held, voices)
+  last_resorts = voices_in(:sustained, keyboard, voices) + voices_in(:held, keyboard, voices)
   calibrating = voices.find_where(voice => voice.is_calibrating())
   if @step == 0 {
     return @silent.first() else calibrating else (fading + last_resorts).first()
@@ -298,21 +309,11 @@ fn Technician.send(
   edit keyboard: Keyboard,
 ) {
   before = copy simulator.board.voices
-  reply = run(edit simulator, Caller { id: 1 }, request)
+  expected = if request is :press(note) { @voice_for(note, keyboard, before) } else { none }
+  reply = send(request, Caller { id: 1 }, edit simulator, edit keyboard)
   match request {
-    :press(note) => {
-      taken = @voice_for(note, keyboard, before) else {
-        expect reply is :refused(:no_voice_left)
-        return
-      }
-
-      expect reply is :pressed(_, given, _) and given.voice == taken
-      keyboard.sounds.retain(sound => before[taken].note() != sound.note)
-      _ = keyboard.press(note, 1, before.size)
-    }
-    :audition(note, index) => keyboard.audition(note, index, 1, before, reply)
-    :release(note) => keyboard.release(note)
-    :set_pedal(is_down) => keyboard.set_pedal(if is_down { 1 } else { none })
+    :press(_) if expected is none => expect reply is :refused(:no_voice_left)
+    :press(_) => expect reply is :pressed(_, given, _) and given.voice == expected
     :set_upkeep(step) => @step = step
     :tune_all => {
       for edit tuning in @tunings { tuning.is_asked_for = true }
