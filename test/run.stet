@@ -11,46 +11,69 @@ const voice_count = 64
 const record_size = 10
 const max_files = 256
 
-fn send(edit connection: Connection, request: [u8]) {
-  connection.send(concat([u16(request.size).be_bytes(), request]))
+// A Connection only borrows its socket, so the two are kept together. Dropping this hangs up.
+type Caller { socket: net.Conn, connection: Connection }
+
+fn Caller.new(port: net.Port) -> Caller {
+  socket = net.connect("127.0.0.1", port)
+  connection = listener.wrap_outgoing(socket.id(), 30s)
+  Caller { socket, connection }
 }
 
-fn receive(edit connection: Connection) -> List<u8> {
-  size = connection.read_exact(2).be16(0) else panic("two bytes were read")
-  connection.read_exact(size)
+fn Caller.send(edit self, request: [u8]) {
+  @connection.send(concat([u16(request.size).be_bytes(), request]))
 }
 
-fn ask(edit connection: Connection, request: [u8]) -> List<u8> {
-  send(edit connection, request)
-  receive(edit connection)
+fn Caller.receive(edit self) -> List<u8> {
+  size = @connection.read_exact(2).be16(0) else panic("two bytes were read")
+  @connection.read_exact(size)
 }
 
-// Reads a watcher's frames until one has a status whose voice records all pass the test.
-fn watch_until(edit watcher: Connection, is_done: fn([u8]) -> Bool) {
-  loop {
-    if receive(edit watcher)[4..].chunks(record_size).all(record => is_done(record)) { return }
-  }
+fn Caller.ask(edit self, request: [u8]) -> List<u8> {
+  @send(request)
+  @receive()
+}
+
+// Waits for the server to close the connection, or to send more.
+fn Caller.is_closed(edit self) -> Bool {
+  _ = @connection.read_exact(1) catch :closed { return true }
+  false
+}
+
+// Reads a watcher's frames until one has a status whose voice records pass the test.
+fn Caller.watch_until(edit self, is_done: fn([VoiceRecord]) -> Bool) {
+  while not is_done(records(@receive())) {}
+}
+
+data VoiceRecord { is_silent: Bool, is_held: Bool, needs_tuning: Bool }
+
+fn records(status: [u8]) -> List<VoiceRecord> {
+  status[4..].chunks(record_size).map(bytes => VoiceRecord {
+    is_silent: bytes[0] == 0,
+    is_held: bytes[0] == 1,
+    needs_tuning: bytes[6] != 0,
+  })
 }
 
 fn check_tuning(port: net.Port) {
-  socket = net.connect("127.0.0.1", port)
-  var editor = listener.wrap_outgoing(socket.id(), 30s)
-  untuned = ask(edit editor, [0x05, 63])
-  if ask(edit editor, [0x07, 63]) != [0x86, 1] { panic("tuning wasn't accepted") }
-  _ = ask(edit editor, [0x09])
-  watch_until(edit editor, record => record[6] == 0)
-  tuned = ask(edit editor, [0x05, 63])
+  var editor = Caller(port)
+  untuned = editor.ask([0x05, 63])
+  if editor.ask([0x07, 63]) != [0x86, 1] { panic("tuning wasn't accepted") }
+  _ = editor.ask([0x09])
+  editor.watch_until(voices => voices.all(voice => not voice.needs_tuning))
+  tuned = editor.ask([0x05, 63])
   if tuned[0] != 0x85 or tuned == untuned { panic("tuning didn't change the table") }
 }
 
 // Each note is pressed by a caller of its own, and they all hang up at the end.
 fn check_crowd(port: net.Port) {
-  sockets = List.filled_by(128, _ => net.connect("127.0.0.1", port))
-  replies = tasks.map_index(128, note => {
-    var caller = listener.wrap_outgoing(sockets[note].id(), 30s)
-    ask(edit caller, [0x02, u8(note)])
+  var callers = List.filled_by(128, _ => Caller(port))
+  tasks.each(edit callers, (note, edit caller) => {
+    caller.send([0x02, u8(note)])
+    caller.connection.flush()
   })
 
+  replies = List.filled_by(128, note => callers[note].receive())
   free_voices = replies.filter(reply => reply[3] == 0xFF).map(reply => Int(reply[2]))
   if free_voices.sorted() != List.filled_by(voice_count, voice => Int(voice)) {
     panic("each voice should have been free for exactly one note")
@@ -59,75 +82,64 @@ fn check_crowd(port: net.Port) {
 
 // Many callers hold the pedal and the same note on every voice, and then all but the first leave.
 fn check_sharing(port: net.Port) {
-  sockets = List.filled_by(300, _ => net.connect("127.0.0.1", port))
-  for socket in sockets {
-    var caller = listener.wrap_outgoing(socket.id(), 30s)
-    _ = ask(edit caller, [0x04, 1])
-    for note in 0..voice_count { _ = ask(edit caller, [0x02, u8(note)]) }
+  var callers = List.filled_by(300, _ => Caller(port))
+  for edit caller in callers {
+    _ = caller.ask([0x04, 1])
+    for note in 0..voice_count { _ = caller.ask([0x02, u8(note)]) }
   }
 
-  for socket in sockets[1..] {
-    var caller = listener.wrap_outgoing(socket.id(), 30s)
-    _ = ask(edit caller, [0x7F])
-    _ = caller.read_exact(1) catch :closed { continue }
-    panic("the connection went on after a malformed frame")
+  for edit caller in callers[1..] {
+    _ = caller.ask([0x7F])
+    if not caller.is_closed() { panic("the connection went on after a malformed frame") }
   }
 
-  var first = listener.wrap_outgoing(sockets[0].id(), 30s)
-  status = ask(edit first, [0x01])
-  if status[2] != 1 or status[4..].chunks(record_size).any(record => record[0] != 1) {
+  status = callers[0].ask([0x01])
+  if status[2] != 1 or not records(status).all(voice => voice.is_held) {
     panic("the callers that left let go of another's notes or pedal")
   }
 }
 
 fn check_nothing_hangs(port: net.Port) {
-  socket = net.connect("127.0.0.1", port)
-  var editor = listener.wrap_outgoing(socket.id(), 30s)
-  _ = ask(edit editor, [0x09])
-  watch_until(edit editor, record => record[0] == 0)
+  var editor = Caller(port)
+  _ = editor.ask([0x09])
+  editor.watch_until(voices => voices.all(voice => voice.is_silent))
 }
 
 fn check_pipelining(port: net.Port) {
-  socket = net.connect("127.0.0.1", port)
-  var player = listener.wrap_outgoing(socket.id(), 30s)
+  var player = Caller(port)
   for _ in 0..200 {
-    for note in 0..128 { send(edit player, [0x02, u8(note)]) }
+    for note in 0..128 { player.send([0x02, u8(note)]) }
     for note in 0..128 {
-      if receive(edit player)[..2] != [0x82, u8(note)] { panic("a reply is out of order") }
+      if player.receive()[..2] != [0x82, u8(note)] { panic("a reply is out of order") }
     }
   }
 }
 
 // Only voice 63 has been tuned so far. Upkeep has to prefer it, and then tune another by itself.
 fn check_upkeep(port: net.Port) {
-  socket = net.connect("127.0.0.1", port)
-  var editor = listener.wrap_outgoing(socket.id(), 30s)
-  before = ask(edit editor, [0x0A, 100])
+  var editor = Caller(port)
+  before = editor.ask([0x0A, 100])
   if before[..2] != [0x8A, 100] or before.size != 4 + voice_count {
     panic("upkeep wasn't accepted")
   }
 
-  if ask(edit editor, [0x02, 60])[2] != 63 { panic("a note didn't get the one tuned voice") }
-  _ = ask(edit editor, [0x03, 60])
+  if editor.ask([0x02, 60])[2] != 63 { panic("a note didn't get the one tuned voice") }
+  _ = editor.ask([0x03, 60])
   check_pipelining(port)
-  _ = ask(edit editor, [0x09])
-  loop {
-    status = receive(edit editor)
-    if status[4..].chunks(record_size).filter(record => record[6] == 0).size >= 2 { return }
-  }
+  _ = editor.ask([0x09])
+  editor.watch_until(voices => voices.count(voice => not voice.needs_tuning) >= 2)
 }
 
 // Every note goes down all of the voices, leaving each while it's still fading there.
 fn check_auditions(port: net.Port) {
-  socket = net.connect("127.0.0.1", port)
-  var editor = listener.wrap_outgoing(socket.id(), 30s)
+  var editor = Caller(port)
   for note in 0..128 {
     for voice in 0..voice_count {
-      if ask(edit editor, [0x0C, u8(note), u8(voice)])[..2] != [0x82, u8(note)] {
+      if editor.ask([0x0C, u8(note), u8(voice)])[..2] != [0x82, u8(note)] {
         panic("an audition wasn't played")
       }
 
-      if ask(edit editor, [0x03, u8(note)]) != [0x83, u8(note), u8(voice)] {
+      if editor.ask([0x03, u8(note)]) != [0x83, u8(note), u8(voice)] {
         panic("an auditioned note wasn't held on its voice")
       }
     }
@@ -136,36 +148,33 @@ fn check_auditions(port: net.Port) {
 
 // Callers keep coming until the server, which has only `max_files` descriptors, turns one away.
 fn check_full(port: net.Port) {
-  first = net.connect("127.0.0.1", port)
-  var player = listener.wrap_outgoing(first.id(), 30s)
-  _ = ask(edit player, [0x02, 60])
+  var player = Caller(port)
+  _ = player.ask([0x02, 60])
 
-  var sockets = List<net.Conn>()
+  var crowd = List<Caller>()
   loop {
-    if sockets.size == max_files { panic("nobody was turned away") }
-    socket = net.connect("127.0.0.1", port)
-    var caller = listener.wrap_outgoing(socket.id(), 30s)
-    reply = ask(edit caller, [0x01])
+    if crowd.size == max_files { panic("nobody was turned away") }
+    var caller = Caller(port)
+    reply = caller.ask([0x01])
     if reply == [0xFF, 2] {
-      _ = caller.read_exact(1) catch :closed { break }
+      if caller.is_closed() { break }
       panic("the connection went on after GOODBYE")
     }
 
     if reply[0] != 0x81 { panic("a caller got neither a STATUS nor GOODBYE 2") }
-    sockets.push(socket)
+    crowd.push(caller)
   }
 
-  if ask(edit player, [0x01])[4..6] != [1, 60] { panic("the crowd ended a held note") }
+  if player.ask([0x01])[4..6] != [1, 60] { panic("the crowd ended a held note") }
 
   // A real reset lets go of the player's note, and makes room for one more caller.
-  var editor = listener.wrap_outgoing(sockets[0].id(), 30s)
-  _ = ask(edit editor, [0x09])
-  Net.reset_on_close(first.id())
-  Net.close(first.id())
-  watch_until(edit editor, record => record[0] == 0)
-  last = net.connect("127.0.0.1", port)
-  var newcomer = listener.wrap_outgoing(last.id(), 30s)
-  if ask(edit newcomer, [0x01])[0] != 0x81 { panic("the player's place wasn't given up") }
+  edit editor = crowd[0]
+  _ = editor.ask([0x09])
+  Net.reset_on_close(player.socket.id())
+  Net.close(player.socket.id())
+  editor.watch_until(voices => voices.all(voice => voice.is_silent))
+  var newcomer = Caller(port)
+  if newcomer.ask([0x01])[0] != 0x81 { panic("the player's place wasn't given up") }
 }
 
 fn with_server<E>(command: exec.Command, checks: fn() fails E) {
