@@ -177,6 +177,25 @@ fn check_full(port: net.Port) {
   if newcomer.ask([0x01])[0] != 0x81 { panic("the player's place wasn't given up") }
 }
 
+fn check_bad_options(program: Str, port: net.Port) {
+  for (option, value) in [("--voices", "0"), ("--voices", "65"), ("--warm-up", "0s")] {
+    options: List<Text> = ["--listen", "127.0.0.1:{port}", option, value]
+    ended = exec.run(exec.any_program(program, options), timeout: 30s)
+    if ended.status is not :exited(2) or not ended.error.contains(option) {
+      panic("a bad option didn't exit with code 2, or wasn't named")
+    }
+  }
+}
+
+fn check_second_board(command: exec.Command, port: net.Port) {
+  if exec.run(command, timeout: 30s).status is not :exited(1) {
+    panic("a second board on the same address didn't exit with code 1")
+  }
+
+  var editor = Caller(port)
+  if editor.ask([0x01])[0] != 0x81 { panic("the first board stopped answering") }
+}
+
 fn with_server<E>(command: exec.Command, checks: fn() fails E) {
   :started(server) = exec.start(command, exec.Start { output: :pipe, error: :inherit })
     else panic("the server didn't start")
@@ -195,7 +214,10 @@ fn main() {
   program = Env.get("PROGRAM") else panic("PROGRAM isn't set")
   port = settings.port("PORT") else panic("PORT isn't set")
   options: List<Text> = ["--listen", "127.0.0.1:{port}", "--voices", "{voice_count}"]
-  with_server(exec.any_program(program, options), () => {
+  check_bad_options(program, port)
+  command = exec.any_program(program, options)
+  with_server(command, () => {
+    check_second_board(command, port)
     check_tuning(port)
     check_crowd(port)
     check_pipelining(port)
