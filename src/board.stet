@@ -19,7 +19,7 @@ pub type Board {
   pub readonly upkeep: Upkeep = Upkeep {},
   pub readonly successes: Int = 0,  // calibrations that have succeeded, on any voice
   release_time: Duration,
-  changes: Int = 0,  // the source of each voice's `since`
+  last_stamp: Int = 0,  // the highest stamp that any voice has been given
 }
   // A note never plays on two voices.
   claim every i in 0..@voices.size {
@@ -158,25 +158,25 @@ pub type Board {
   // warmth that it began at.
   claim every method except [record_reading] {
     every i, was in old @voices {
-      if @voices[i].activity is :calibrating(search) {
+      if @voices[i].activity is :calibrating(calibration) {
         if was.is_calibrating() {
           identical(@voices[i].activity, was.activity)
         } else {
-          search.history.is_empty() and search.warmth == @upkeep.warmth
+          calibration.history.is_empty() and calibration.warmth == @upkeep.warmth
         }
       }
     }
   }
 
-  // No two calibrations ever have the same `since`, so a probe can't be taken for an earlier one's.
-  claim every voice in @voices { voice.since <= @changes }
+  // No two calibrations ever have the same stamp, so a probe can't be taken for an earlier one's.
+  claim every voice in @voices { voice.stamp <= @last_stamp }
   claim every method {
-    @changes >= old @changes and every i, was in old @voices {
+    @last_stamp >= old @last_stamp and every i, was in old @voices {
       if @voices[i].is_calibrating() {
         if was.is_calibrating() {
-          @voices[i].since == was.since
+          @voices[i].stamp == was.stamp
         } else {
-          @voices[i].since > old @changes
+          @voices[i].stamp > old @last_stamp
         }
       }
     }
@@ -296,7 +296,7 @@ pub fn Board.press(edit self, note: Note, caller: Caller) -> Assignment? {
         and was.needs_tuning(@upkeep)
         and is_silent_and_good((old @voices)[given.voice], @upkeep)
         and every voice in old @voices {
-          if is_silent_and_good(voice, @upkeep) { (old @voices)[given.voice].since <= voice.since }
+          if is_silent_and_good(voice, @upkeep) { (old @voices)[given.voice].stamp <= voice.stamp }
         }
     }
   }
@@ -328,18 +328,18 @@ pub fn Board.press(edit self, note: Note, caller: Caller) -> Assignment? {
   index = try @cheapest_voice(note)
   if @voices[index].is_retired() { return none }
 
-  hold(edit @voices, index, note, caller, edit @changes)
+  hold(edit @voices, index, note, caller, edit @last_stamp)
 }
 
 fn Board.cheapest_voice(self, note: Note) -> Int? {
   if not @upkeep.is_on() {
-    return @voices.find_min_by(voice => (voice.cost_to_take(note), voice.since))
+    return @voices.find_min_by(voice => (voice.cost_to_take(note), voice.stamp))
   }
 
   spared = @spared_voice()
   ranks = List.filled_by(@voices.size, index => {
     voice = @voices[index]
-    (voice.cost_with_upkeep(note, @upkeep, is_spared: spared == index), voice.since)
+    (voice.cost_with_upkeep(note, @upkeep, is_spared: spared == index), voice.stamp)
   })
 
   ranks.find_min_by(rank => rank)
@@ -348,7 +348,7 @@ fn Board.cheapest_voice(self, note: Note) -> Int? {
 // The voice that upkeep keeps from new notes if it can, so that steady playing can't stop tuning.
 fn Board.spared_voice(self) -> Int? {
   if @voices.find_where(voice => voice.is_calibrating()) is some(index) { return index }
-  index = try @voices.find_min_by(voice => (not voice.is_fading_to_tune(@upkeep), voice.since))
+  index = try @voices.find_min_by(voice => (not voice.is_fading_to_tune(@upkeep), voice.stamp))
   if @voices[index].is_fading_to_tune(@upkeep) { index } else { none }
 }
 
@@ -379,7 +379,7 @@ pub fn Board.audition(edit self, note: Note, index: Size, caller: Caller) -> Ass
     if @voices.any(voice => voice.note() == note and voice.is_held_or_sustained()) { return none }
   }
 
-  hold(edit @voices, index, note, caller, edit @changes)
+  hold(edit @voices, index, note, caller, edit @last_stamp)
 }
 
 // Returns the voice that was holding the note, if one was.
@@ -399,7 +399,7 @@ pub fn Board.release(edit self, note: Note) -> Size? {
     :fading(note, @uptime + @release_time)
   }
 
-  begin(edit @voices[index], released, edit @changes)
+  begin(edit @voices[index], released, edit @last_stamp)
   index
 }
 
@@ -414,7 +414,7 @@ pub fn Board.press_pedal(edit self, caller: Caller) {
 pub fn Board.lift_pedal(edit self) {
   claim @pedal_holders is none
 
-  // Each voice keeps its `since`, so the note whose key came up first is still taken first.
+  // Each voice keeps its stamp, so the note whose key came up first is still taken first.
   for edit voice in @voices {
     if voice.activity is :sustained(note) {
       voice.activity = :fading(note, @uptime + @release_time)
@@ -485,7 +485,7 @@ pub fn Board.advance(edit self, uptime: Duration) {
   @uptime = uptime
   for edit voice in @voices {
     if voice.activity is :fading(_, ends) and ends <= uptime {
-      begin(edit voice, :silent, edit @changes)
+      begin(edit voice, :silent, edit @last_stamp)
     }
   }
 }
@@ -539,9 +539,9 @@ pub fn Board.start_calibration(edit self) {
   if @wait_end() is not none { return }
   if @voices.any(voice => voice.is_calibrating()) { return }
   index =
-    @voices.find_min_by(voice => (not voice.is_ready_to_tune(@upkeep), voice.since)) else return
+    @voices.find_min_by(voice => (not voice.is_ready_to_tune(@upkeep), voice.stamp)) else return
   if not @voices[index].is_ready_to_tune(@upkeep) { return }
-  begin(edit @voices[index], :calibrating(Calibration(@upkeep.warmth)), edit @changes)
+  begin(edit @voices[index], :calibrating(Calibration(@upkeep.warmth)), edit @last_stamp)
 }
 
 // If the voice is being calibrated, it goes back to wait behind the others that need tuning.
@@ -553,13 +553,13 @@ pub fn Board.interrupt_calibration(edit self, index: Size) {
   edit voice = @voices[index]
   if not voice.is_calibrating() { return }
   voice.outcome = :interrupted
-  begin(edit voice, :silent, edit @changes)
+  begin(edit voice, :silent, edit @last_stamp)
 }
 
 // One reading that a calibration is waiting for.
 pub data Probe {
   voice: Size,
-  since: Int,  // tells this calibration from the voice's earlier ones
+  stamp: Int,  // tells this calibration from the voice's earlier ones
   note: Int,
   control: Control,
   attempt: Int,  // tells this reading from the note's earlier ones
@@ -571,13 +571,13 @@ pub fn Board.probe(self) -> Probe? {
   claim if result is some(probe) { @is_waiting_for(probe) }
 
   for index, voice in @voices {
-    :calibrating(search) = voice.activity else continue
+    :calibrating(calibration) = voice.activity else continue
     return Probe {
       voice: index,
-      since: voice.since,
-      note: search.note(),
-      control: search.control,
-      attempt: search.readings,
+      stamp: voice.stamp,
+      note: calibration.note(),
+      control: calibration.control,
+      attempt: calibration.readings,
     }
   }
 
@@ -586,11 +586,11 @@ pub fn Board.probe(self) -> Probe? {
 
 pub spec fn Board.is_waiting_for(self, probe: Probe) -> Bool {
   probe.voice < @voices.size
-    and @voices[probe.voice].since == probe.since
-    and @voices[probe.voice].activity is :calibrating(search)
-    and search.note() == probe.note
-    and search.control == probe.control
-    and search.readings == probe.attempt
+    and @voices[probe.voice].stamp == probe.stamp
+    and @voices[probe.voice].activity is :calibrating(calibration)
+    and calibration.note() == probe.note
+    and calibration.control == probe.control
+    and calibration.readings == probe.attempt
 }
 
 // Takes the counter's reading of the voice that's being calibrated.
@@ -599,17 +599,17 @@ pub fn Board.record_reading(edit self, index: Size, reading: PitchError?) {
   claim keeps_playing(old @voices, @voices)
 
   // A finished calibration's table is installed whole. After any other reading, the old one stays.
-  claim if (old @voices)[index].activity is :calibrating(search) {
-    @voices[index].corrections == match search.after(reading) {
+  claim if (old @voices)[index].activity is :calibrating(calibration) {
+    @voices[index].corrections == match calibration.after(reading) {
       :finished(found) => found
       :measuring(_) | :failed(_) => (old @voices)[index].corrections
     }
   }
 
   // The tuned warmth changes along with the table, to the warmth at which its calibration began.
-  claim if (old @voices)[index].activity is :calibrating(search) {
-    if search.after(reading) is :finished(_) {
-      @voices[index].tuned_warmth == search.warmth
+  claim if (old @voices)[index].activity is :calibrating(calibration) {
+    if calibration.after(reading) is :finished(_) {
+      @voices[index].tuned_warmth == calibration.warmth
     } else {
       @voices[index].tuned_warmth == (old @voices)[index].tuned_warmth
     }
@@ -617,28 +617,28 @@ pub fn Board.record_reading(edit self, index: Size, reading: PitchError?) {
 
   // The reading joins that voice's calibration, and no table goes in unless it was read in tune.
   claim every i, was in old @voices { i == index or identical(@voices[i], was) }
-  claim if (old @voices)[index].activity is :calibrating(search) {
+  claim if (old @voices)[index].activity is :calibrating(calibration) {
     if @voices[index].activity is :calibrating(next) {
-      next.history == search.history_after(reading) and next.warmth == search.warmth
+      next.history == calibration.history_after(reading) and next.warmth == calibration.warmth
     } else {
       @voices[index].outcome is :failed(_)
-        or was_read_in_tune(@voices[index].corrections, search.history_after(reading))
+        or was_read_in_tune(@voices[index].corrections, calibration.history_after(reading))
     }
   }
 
   // A finished calibration settles its request, so only going stale can bring on another.
-  claim if (old @voices)[index].activity is :calibrating(search) {
-    if search.after(reading) is :finished(_) { not @voices[index].is_requested }
+  claim if (old @voices)[index].activity is :calibrating(calibration) {
+    if calibration.after(reading) is :finished(_) { not @voices[index].is_requested }
   }
 
   // Every success is counted, even one that finds the same table again.
-  claim if (old @voices)[index].activity is :calibrating(search) {
-    @successes == old @successes + if search.after(reading) is :finished(_) { 1 } else { 0 }
+  claim if (old @voices)[index].activity is :calibrating(calibration) {
+    @successes == old @successes + if calibration.after(reading) is :finished(_) { 1 } else { 0 }
   }
 
   // Failures are counted since the last success, and only a calibration that fails adds one.
-  claim if (old @voices)[index].activity is :calibrating(search) {
-    @voices[index].failures == match search.after(reading) {
+  claim if (old @voices)[index].activity is :calibrating(calibration) {
+    @voices[index].failures == match calibration.after(reading) {
       :measuring(_) => (old @voices)[index].failures
       :finished(_) => 0
       :failed(_) => (old @voices)[index].failures + 1
@@ -655,7 +655,7 @@ pub fn Board.record_reading(edit self, index: Size, reading: PitchError?) {
       voice.outcome = :tuned
       voice.failures = 0
       voice.is_requested = false
-      begin(edit voice, :silent, edit @changes)
+      begin(edit voice, :silent, edit @last_stamp)
       @successes += 1
     }
     :failed(reason) => {
@@ -663,7 +663,7 @@ pub fn Board.record_reading(edit self, index: Size, reading: PitchError?) {
       voice.failures += 1
       is_hopeless = voice.failures >= failures_to_retire
       if is_hopeless { voice.is_requested = false }
-      begin(edit voice, if is_hopeless { :retired } else { :silent }, edit @changes)
+      begin(edit voice, if is_hopeless { :retired } else { :silent }, edit @last_stamp)
     }
   }
 }
@@ -689,7 +689,7 @@ spec fn is_next_to_tune(voices: [Voice], index: Int, upkeep: Upkeep) -> Bool {
     and every i, other in voices {
       not other.is_calibrating()
         and if i != index and other.is_fading() and other.needs_tuning(upkeep) {
-          other.since > voices[index].since
+          other.stamp > voices[index].stamp
         }
     }
 }
@@ -730,7 +730,7 @@ spec fn was_left(
 ) -> Bool {
   :held(note, _) = was.activity else return true
   if any other: Caller { other != caller and was.is_held_by(other) } {
-    now.is_holding(note) and now.since == was.since and every other: Caller {
+    now.is_holding(note) and now.stamp == was.stamp and every other: Caller {
       now.is_held_by(other) == (other != caller and was.is_held_by(other))
     }
   } else {
@@ -769,10 +769,10 @@ fn hold(
   index: Size,
   note: Note,
   caller: Caller,
-  edit changes: Int,
+  edit last_stamp: Int,
 ) -> Assignment {
   if voices.find_where(voice => voice.note() == note) is some(other) and other != index {
-    begin(edit voices[other], :silent, edit changes)
+    begin(edit voices[other], :silent, edit last_stamp)
   }
 
   edit voice = voices[index]
@@ -783,12 +783,13 @@ fn hold(
     else => Holders(caller)
   }
 
-  begin(edit voice, :held(note, holders), edit changes)
+  begin(edit voice, :held(note, holders), edit last_stamp)
   Assignment { voice: index, stolen: if previous == note { none } else { previous } }
 }
 
-fn begin(edit voice: Voice, take activity: Activity, edit changes: Int) {
-  changes += 1
+// Starts an activity, and puts the voice last in the order of stamps.
+fn begin(edit voice: Voice, take activity: Activity, edit last_stamp: Int) {
+  last_stamp += 1
   voice.activity = activity
-  voice.since = changes
+  voice.stamp = last_stamp
 }

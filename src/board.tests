@@ -26,7 +26,7 @@ test "a note takes the voice that has been silent longest" {
   expect board.press(60, ann) == Assignment { voice: 1, stolen: none }
 }
 
-test "a note that's still sounding keeps its voice when it's pressed again" {
+test "with upkeep off, a note that's still sounding keeps its voice when it's pressed again" {
   var board = playing(3, [60, 64])
   if each(true, false) { _ = board.release(64) }
   expect board.press(64, ann) == Assignment { voice: 1, stolen: none }

@@ -14,23 +14,28 @@ fn calibrate(read_counter: fn(Calibration) -> PitchError?) -> Progress {
 fn Calibration.ideal_reading(self) -> PitchError { (@control - 6400) * 25 - @note() * 10_000 }
 
 test "an oscillator that's 30 cents sharp gets a table that's 30 cents lower" {
-  :finished(corrections) = calibrate(probe => probe.ideal_reading() + 3000) else panic("it failed")
+  :finished(corrections) =
+    calibrate(calibration => calibration.ideal_reading() + 3000) else panic("it failed")
   for point, control in corrections.points { expect control == 6400 + 4800 * point - 120 }
 }
 
 test "losing the signal fails a calibration, even at its last point" {
   lost_at = each(0, 60, 132)
-  ending = calibrate(probe => if probe.note() == lost_at { none } else { probe.ideal_reading() })
+  ending = calibrate(calibration => {
+    if calibration.note() == lost_at { none } else { calibration.ideal_reading() }
+  })
+
   expect ending is :failed(:no_signal)
 }
 
 test "an oscillator that can't reach one end of the keyboard is out of range" {
   offset = each(-17, 17) * pitch.semitone
-  expect calibrate(probe => probe.ideal_reading() + offset) is :failed(:out_of_range)
+  expect calibrate(calibration => calibration.ideal_reading() + offset) is :failed(:out_of_range)
 }
 
 test "an oscillator that's never in tune twice in a row is unsteady" {
-  expect calibrate(probe => if probe.was_in_tune { 101 } else { 100 }) is :failed(:unsteady)
+  ending = calibrate(calibration => if calibration.was_in_tune { 101 } else { 100 })
+  expect ending is :failed(:unsteady)
 }
 
 test "a reading is in tune if it's within a cent, sharp or flat" {
@@ -40,12 +45,16 @@ test "a reading is in tune if it's within a cent, sharp or flat" {
 }
 
 test "a point may use all 16 of its readings, but no more" {
-  expect calibrate(probe => if probe.readings < 14 { 101 } else { 0 }) is :finished(_)
-  expect calibrate(probe => if probe.readings < 15 { 101 } else { 0 }) is :failed(:unsteady)
+  expect calibrate(calibration => if calibration.readings < 14 { 101 } else { 0 }) is :finished(_)
+  expect calibrate(calibration => if calibration.readings < 15 { 101 } else { 0 })
+    is :failed(:unsteady)
 }
 
 test "an oscillator that jumps two octaves partway is unsteady" {
-  ending = calibrate(probe => probe.ideal_reading() + if probe.note() < 60 { 0 } else { 240_000 })
+  ending = calibrate(calibration => {
+    calibration.ideal_reading() + if calibration.note() < 60 { 0 } else { 240_000 }
+  })
+
   expect ending is :failed(:unsteady)
 }
 

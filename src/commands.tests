@@ -246,7 +246,7 @@ fn Technician.follow(edit self, before: [Voice], simulator: Simulator) {
   }
 
   if before.find_where(was => was.is_calibrating()) is some(index) {
-    if voices[index].since != before[index].since {
+    if voices[index].stamp != before[index].stamp {
       @silent.push(index)
       if voices[index].outcome is :tuned {
         @tunings[index] = Tuning { tuned_at: @tunings[index].began_at }
@@ -258,7 +258,7 @@ fn Technician.follow(edit self, before: [Voice], simulator: Simulator) {
   next = @silent.first_where(index => @needs_tuning(index, voices))
   if voices.find_where(voice => voice.is_calibrating()) is some(index) {
     expect @needs_tuning(index, voices)
-    if voices[index].since != before[index].since {
+    if voices[index].stamp != before[index].stamp {
       expect next == index
       @tunings[index].began_at = @warmth
     }

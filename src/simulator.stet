@@ -51,7 +51,9 @@ pub type Simulator {
 
 // If the voice is being calibrated, that's a new calibration, which has yet to be given a reading.
 spec fn has_started_over(was: Voice, now: Voice) -> Bool {
-  if now.activity is :calibrating(search) { now.since != was.since and search.history.is_empty() }
+  if now.activity is :calibrating(calibration) {
+    now.stamp != was.stamp and calibration.history.is_empty()
+  }
 }
 
 // Early in a fast warm-up, a healthy oscillator drifts so quickly that it would fail as unsteady,

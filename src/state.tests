@@ -14,7 +14,7 @@ fn State.check_news(edit self, action: fn(edit Simulator)) {
   var is_news = Status.of(@simulator).without_drift() != Status.of(before.simulator).without_drift()
   for index, was in before.simulator.board.voices {
     now = @simulator.board.voices[index]
-    if was.is_calibrating() and now.since != was.since and now.outcome is :tuned { is_news = true }
+    if was.is_calibrating() and now.stamp != was.stamp and now.outcome is :tuned { is_news = true }
     if now.corrections != was.corrections or now.tuned_warmth != was.tuned_warmth { is_news = true }
   }
 

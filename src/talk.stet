@@ -18,7 +18,8 @@ pub const options: listener.Options = listener.Options {
 // This covers the rest. It's as long as keepalive takes, since less would cut its probes short too.
 const unacknowledged_timeout = 190s
 
-// A watcher is only ever owed the latest status, so nothing piles up for one that reads slowly.
+// A watcher is owed only the latest status, so the board keeps no queue for it. But frames do pile
+// up in a slow reader's connection, and changes are only merged once that's full.
 type Watch = off | starting | sent(revision: Int)
 
 fn Watch.has_news(self) -> Bool {

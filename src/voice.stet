@@ -18,8 +18,10 @@ pub type Outcome = untried | tuned | interrupted | failed(Failure)
 
 pub data Voice {
   activity: Activity = :silent,
-  // Orders the voices by when their activities began. The clock could give two the same time.
-  since: Int = 0,
+  // Orders the voices by when each one's key last moved, it fell silent or its calibration began.
+  // Lifting the pedal doesn't change it. No two calibrations have the same stamp, so it also tells
+  // one from the next. It's a count, because the clock could give two voices the same time.
+  stamp: Int = 0,
   corrections: CorrectionTable,
   tuned_warmth: Percent? = none,  // at which the calibration that made its table began
   is_requested: Bool = false,     // a caller's request for tuning stands
