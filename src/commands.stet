@@ -2,7 +2,7 @@
 import ./board { Board, has_joined_pedal, is_busy, keeps_playing, was_pressed }
 import ./holders { Caller }
 import ./pitch { Note }
-import ./protocol { Reply, Request }
+import ./protocol { Refusal, Reply, Request }
 import ./simulator { Simulator }
 import ./status { Status }
 
@@ -101,6 +101,7 @@ pub fn run(edit simulator: Simulator, caller: Caller, request: Request) -> Reply
     simulator.board.voices[index].is_requested or simulator.board.voices[index].is_retired()
   }
 
+  if voice_refusal(simulator.board, request) is some(reason) { return :refused(reason) }
   match request {
     :get_status => :status(Status.of(simulator))
     :press(note) => {
@@ -116,14 +117,10 @@ pub fn run(edit simulator: Simulator, caller: Caller, request: Request) -> Reply
 
       :pedal_set(is_down)
     }
-    :get_table(index) => {
-      voice = simulator.board.voices.get(index) else return :refused(:no_such_voice)
-      :corrections(index, voice.corrections)
-    }
+    :get_table(index) => :corrections(index, simulator.board.voices[index].corrections)
     :tune_all => simulator.operate(tune_all)
     :tune_voice(index) => simulator.operate((edit board) => tune_voice(edit board, index))
     :set_condition(index, condition) => {
-      if index >= simulator.board.voices.size { return :refused(:no_such_voice) }
       simulator.set_condition(index, condition)
       :condition_set(index, condition)
     }
@@ -133,16 +130,26 @@ pub fn run(edit simulator: Simulator, caller: Caller, request: Request) -> Reply
       upkeep_reply(simulator.board)
     }
     :get_upkeep => upkeep_reply(simulator.board)
-    :audition(note, index) => audition(edit simulator, note, index, caller)
+    :audition(note, index) => {
+      given = simulator.operate((edit board) => board.audition(note, index, caller))
+        else return :refused(:busy)
+      :pressed(note, given, simulator.pitch_error(index))
+    }
   }
 }
 
-fn audition(edit simulator: Simulator, note: Note, index: Size, caller: Caller) -> Reply {
-  if index >= simulator.board.voices.size { return :refused(:no_such_voice) }
-  if simulator.board.voices[index].is_retired() { return :refused(:voice_retired) }
-  given = simulator.operate((edit board) => board.audition(note, index, caller))
-    else return :refused(:busy)
-  :pressed(note, given, simulator.pitch_error(index))
+// Why a request can't have the voice that it names. A retired voice can't be played or tuned, but
+// its table can still be read, and its oscillator broken or repaired.
+fn voice_refusal(board: Board, request: Request) -> Refusal? {
+  (index, accepts_retired) = match request {
+    :get_table(named) | :set_condition(named, _) => (named, true)
+    :tune_voice(named) | :audition(_, named) => (named, false)
+    :get_status | :press(_) | :release(_) | :set_pedal(_) | :tune_all => return none
+    :watch | :set_upkeep(_) | :get_upkeep => return none
+  }
+
+  voice = board.voices.get(index) else return :no_such_voice
+  if voice.is_retired() and not accepts_retired { :voice_retired } else { none }
 }
 
 fn tune_all(edit board: Board) -> Reply {
@@ -151,8 +158,6 @@ fn tune_all(edit board: Board) -> Reply {
 }
 
 fn tune_voice(edit board: Board, index: Size) -> Reply {
-  if index >= board.voices.size { return :refused(:no_such_voice) }
-  if board.voices[index].is_retired() { return :refused(:voice_retired) }
   board.request_tuning(index)
   tuning_reply(board)
 }
