@@ -9,19 +9,28 @@ pub shared port Shared = SharedState<State>
 
 pub const board_changed: tasks.Notify = tasks.Notify.new()
 
+// Watchers are owed a CHANGED whenever this changes. The status has no tables, so only the count of
+// successful calibrations is sure to show a new one.
+data News { status: Status, successes: Int }
+
+fn News.of(simulator: Simulator) -> News {
+  News { status: Status.of(simulator).without_drift(), successes: simulator.board.successes }
+}
+
 pub type State {
   simulator: Simulator,
   powered_on: MonotonicTime,
   callers_seen: Int = 0,
-  announced: Status,  // the status without its drift, as of `revision`
-  announced_successes: Int = 0,
+  announced: News,  // as of `revision`
   revision: Int = 0,
 }
 
-pub fn new(take simulator: Simulator) -> SharedState<State> {
-  announced = Status.of(simulator).without_drift()
-  shared_state.new(State { simulator, powered_on: Clock.monotonic(), announced })
+fn State.new(take simulator: Simulator) -> State {
+  announced = News.of(simulator)
+  State { simulator, powered_on: Clock.monotonic(), announced }
 }
+
+pub fn new(take simulator: Simulator) -> SharedState<State> { shared_state.new(State(simulator)) }
 
 // Brings the board up to the present, and then applies `action` before anyone else can act.
 pub fn change<R: Owned>(action: pure fn(edit Simulator) -> R) -> R {
@@ -34,11 +43,9 @@ pub fn change<R: Owned>(action: pure fn(edit Simulator) -> R) -> R {
 }
 
 fn State.announce(edit self, edit tx: Tx) {
-  latest = Status.of(@simulator).without_drift()
-  successes = @simulator.board.successes  // The status has no tables, so it may not show a new one.
-  if latest == @announced and successes == @announced_successes { return }
+  latest = News.of(@simulator)
+  if latest == @announced { return }
   @announced = latest
-  @announced_successes = successes
   @revision += 1
   tx.wake_all(board_changed)
 }

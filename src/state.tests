@@ -25,9 +25,7 @@ test "every change to a record or a table is news, as is every success, and noth
   seed: Int,
   requests: Requests,
 ) {
-  simulator = powered_on(voices: each(1, 2), seed: seed, warm_up: 15s)
-  announced = Status.of(simulator).without_drift()
-  var state = State { simulator, powered_on: Clock.monotonic(), announced }
+  var state = State(powered_on(voices: each(1, 2), seed: seed, warm_up: 15s))
   for request in [Request.set_upkeep(1)] + requests {
     state.check_news((edit played) => { _ = commands.run(edit played, Caller { id: 1 }, request) })
     for _ in 0..100 {
