@@ -1,10 +1,11 @@
 // The board's firmware, which decides what each voice does.
 import ./calibration { Calibration, was_read_in_tune }
+import ./choice
 import ./correction { CorrectionTable }
 import ./holders { Caller, Holders }
 import ./pitch { Control, Note, PitchError }
 import ./upkeep { Percent, Upkeep }
-import ./voice { Activity, Voice }
+import ./voice { Activity, Voice, first_by_stamp }
 
 pub const max_voices = 64
 const failures_to_retire = 3
@@ -325,31 +326,8 @@ pub fn Board.press(edit self, note: Note, caller: Caller) -> Assignment? {
     }
   }
 
-  index = try @cheapest_voice(note)
-  if @voices[index].is_retired() { return none }
-
+  index = try choice.voice_for(note, @voices, @upkeep)
   hold(edit @voices, index, note, caller, edit @last_stamp)
-}
-
-fn Board.cheapest_voice(self, note: Note) -> Int? {
-  if not @upkeep.is_on() {
-    return @voices.find_min_by(voice => (voice.cost_to_take(note), voice.stamp))
-  }
-
-  spared = @spared_voice()
-  ranks = List.filled_by(@voices.size, index => {
-    voice = @voices[index]
-    (voice.cost_with_upkeep(note, @upkeep, is_spared: spared == index), voice.stamp)
-  })
-
-  ranks.find_min_by(rank => rank)
-}
-
-// The voice that upkeep keeps from new notes if it can, so that steady playing can't stop tuning.
-fn Board.spared_voice(self) -> Int? {
-  if @voices.find_where(voice => voice.is_calibrating()) is some(index) { return index }
-  index = try @voices.find_min_by(voice => (not voice.is_fading_to_tune(@upkeep), voice.stamp))
-  if @voices[index].is_fading_to_tune(@upkeep) { index } else { none }
 }
 
 // Presses the note on a voice of the caller's choice.
@@ -538,9 +516,7 @@ pub fn Board.start_calibration(edit self) {
 
   if @wait_end() is not none { return }
   if @voices.any(voice => voice.is_calibrating()) { return }
-  index =
-    @voices.find_min_by(voice => (not voice.is_ready_to_tune(@upkeep), voice.stamp)) else return
-  if not @voices[index].is_ready_to_tune(@upkeep) { return }
+  index = first_by_stamp(@voices, voice => voice.is_ready_to_tune(@upkeep)) else return
   begin(edit @voices[index], :calibrating(Calibration(@upkeep.warmth)), edit @last_stamp)
 }
 

@@ -85,35 +85,8 @@ pub fn Voice.is_fading_to_tune(self, upkeep: Upkeep) -> Bool {
   @is_fading() and @needs_tuning(upkeep)
 }
 
-// Ranks the harm done by playing `note` on this voice. A new note goes where it's least.
-pub fn Voice.cost_to_take(self, note: Note) -> Int {
-  if @note() == note { return 0 }
-  match @activity {
-    :silent => 1
-    :calibrating(_) => 2
-    :fading(_, _) => 3
-    :sustained(_) => 4
-    :held(_, _) => 5
-    :retired => 6
-  }
-}
-
-// The same, with upkeep on, which keeps notes away from voices that are out of tune or being tuned.
-pub fn Voice.cost_with_upkeep(self, note: Note, upkeep: Upkeep, is_spared: Bool) -> Int {
-  // A note that keeps repeating has to leave a stale voice, or that could never be tuned.
-  if @note() == note {
-    return if @is_fading_to_tune(upkeep) { 2 } else { 0 }
-  }
-
-  match @activity {
-    :silent if @failures > 0 => 7
-    :silent if not @needs_tuning(upkeep) => 1
-    :silent if @tuned_warmth is not none => 3
-    :silent => 4
-    :fading(_, _) if not is_spared => 5
-    :fading(_, _) | :calibrating(_) => 6
-    :sustained(_) => 8
-    :held(_, _) => 9
-    :retired => 10
-  }
+// Of the voices that pass the test, finds the one with the earliest stamp.
+pub fn first_by_stamp(voices: [Voice], passes: fn(Voice) -> Bool) -> Int? {
+  index = try voices.find_min_by(voice => (not passes(voice), voice.stamp))
+  if passes(voices[index]) { index } else { none }
 }
