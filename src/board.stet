@@ -1,4 +1,6 @@
 // The board's firmware, which decides what each voice does.
+part board/terms
+
 import ./calibration { Calibration, was_read_in_tune }
 import ./choice
 import ./correction { CorrectionTable }
@@ -560,15 +562,6 @@ pub fn Board.probe(self) -> Probe? {
   none
 }
 
-pub spec fn Board.is_waiting_for(self, probe: Probe) -> Bool {
-  probe.voice < @voices.size
-    and @voices[probe.voice].stamp == probe.stamp
-    and @voices[probe.voice].activity is :calibrating(calibration)
-    and calibration.note() == probe.note
-    and calibration.control == probe.control
-    and calibration.readings == probe.attempt
-}
-
 // Takes the counter's reading of the voice that's being calibrated.
 pub fn Board.record_reading(edit self, index: Size, reading: PitchError?) {
   require index < @voices.size and @voices[index].is_calibrating()
@@ -640,101 +633,6 @@ pub fn Board.record_reading(edit self, index: Size, reading: PitchError?) {
       is_hopeless = voice.failures >= failures_to_retire
       if is_hopeless { voice.is_requested = false }
       begin(edit voice, if is_hopeless { :retired } else { :silent }, edit @last_stamp)
-    }
-  }
-}
-
-// No calibration has touched the voice.
-spec fn is_as_new(voice: Voice) -> Bool {
-  voice.activity is not :calibrating(_) | :retired
-    and voice.outcome is :untried
-    and voice.failures == 0
-    and voice.tuned_warmth is none
-    and voice.corrections == CorrectionTable.untuned()
-}
-
-spec fn is_silent_and_good(voice: Voice, upkeep: Upkeep) -> Bool {
-  voice.activity is :silent and voice.failures == 0 and not voice.needs_tuning(upkeep)
-}
-
-// The counter is free, and of the fading voices that need tuning, this one's key came up first.
-spec fn is_next_to_tune(voices: [Voice], index: Int, upkeep: Upkeep) -> Bool {
-  0 <= index < voices.size
-    and voices[index].is_fading()
-    and voices[index].needs_tuning(upkeep)
-    and every i, other in voices {
-      not other.is_calibrating()
-        and if i != index and other.is_fading() and other.needs_tuning(upkeep) {
-          other.stamp > voices[index].stamp
-        }
-    }
-}
-
-// A key or the pedal is keeping another note on this voice, or this note on another voice.
-pub spec fn is_busy(voices: [Voice], note: Note, index: Int) -> Bool {
-  any i, voice in voices {
-    voice.activity is :held(_, _) | :sustained(_)
-      and if i == index { voice.note() != note } else { voice.note() == note }
-  }
-}
-
-// No voice but the one at `index` is touched, except that one where the note was fading falls
-// silent.
-spec fn leaves_others_alone(before: [Voice], after: [Voice], note: Note, index: Int) -> Bool {
-  after.size == before.size and every i, was in before {
-    if i != index and not identical(after[i], was) {
-      was.is_fading() and was.note() == note and after[i].activity is :silent
-    }
-  }
-}
-
-// The note is held by the caller, by whoever was holding it there already, and by nobody else.
-pub spec fn was_pressed(was: Voice, now: Voice, note: Note, caller: Caller) -> Bool {
-  now.is_holding(note) and every other: Caller {
-    now.is_held_by(other) == (other == caller or (was.is_holding(note) and was.is_held_by(other)))
-  }
-}
-
-// A held note is let go if the caller was its only holder. Otherwise the rest go on holding it, and
-// it keeps its place in the order of cutting off.
-spec fn was_left(
-  was: Voice,
-  now: Voice,
-  caller: Caller,
-  pedal: Holders?,
-  fade_end: Duration,
-) -> Bool {
-  :held(note, _) = was.activity else return true
-  if any other: Caller { other != caller and was.is_held_by(other) } {
-    now.is_holding(note) and now.stamp == was.stamp and every other: Caller {
-      now.is_held_by(other) == (other != caller and was.is_held_by(other))
-    }
-  } else {
-    is_let_go(now.activity, note, pedal, fade_end)
-  }
-}
-
-spec fn has_pedal(pedal: Holders?, caller: Caller) -> Bool {
-  pedal is some(holders) and holders.has(caller)
-}
-
-// The pedal is held by the caller, by whoever was holding it already, and by nobody else.
-pub spec fn has_joined_pedal(was: Holders?, now: Holders?, caller: Caller) -> Bool {
-  every other: Caller {
-    has_pedal(now, other) == (other == caller or has_pedal(was, other))
-  }
-}
-
-// What becomes of a note whose key is up.
-spec fn is_let_go(activity: Activity, note: Note, pedal: Holders?, fade_end: Duration) -> Bool {
-  activity == if pedal is none { :fading(note, fade_end) } else { :sustained(note) }
-}
-
-// Whatever could be heard before goes on, from the same table.
-pub spec fn keeps_playing(before: [Voice], after: [Voice]) -> Bool {
-  after.size == before.size and every i, was in before {
-    if was.is_sounding() {
-      after[i].activity == was.activity and after[i].corrections == was.corrections
     }
   }
 }
