@@ -1,5 +1,5 @@
 // The board's firmware, which decides what each voice does.
-part board/notes, board/pedal, board/terms
+part board/notes, board/pedal, board/tuning, board/readings, board/terms
 
 import ./calibration { Calibration, was_read_in_tune }
 import ./choice
@@ -10,7 +10,6 @@ import ./upkeep { Percent, Upkeep }
 import ./voice { Activity, Voice, first_by_stamp }
 
 pub const max_voices = 64
-const failures_to_retire = 3
 
 pub type VoiceCount = Int where 1 <= it <= max_voices
 
@@ -232,178 +231,6 @@ pub fn Board.new(
 
   untuned = Voice { corrections: CorrectionTable.untuned() }
   Board { voices: List.filled(voice_count, untuned), tuning_starts, release_time }
-}
-
-// When the wait before tuning will end, or none if it's over.
-pub fn Board.wait_end(self) -> Duration? {
-  if @uptime < @tuning_starts { @tuning_starts } else { none }
-}
-
-// The board never cools.
-pub fn Board.warm_to(edit self, warmth: Percent) {
-  require warmth >= @upkeep.warmth
-  claim @upkeep.warmth == warmth and identical(@voices, old @voices)
-
-  @upkeep.warmth = warmth
-}
-
-// This does nothing to a retired voice.
-pub fn Board.request_tuning(edit self, index: Size) {
-  require index < @voices.size
-  claim keeps_playing(old @voices, @voices)
-  claim @voices[index].is_requested or @voices[index].is_retired()
-  claim every i, was in old @voices { i == index or identical(@voices[i], was) }
-
-  @voices[index].is_requested = not @voices[index].is_retired()
-}
-
-pub fn Board.set_step(edit self, step: Percent) {
-  claim @upkeep.step == step and keeps_playing(old @voices, @voices)
-
-  // All that it does to the voices is to interrupt a calibration that's no longer needed.
-  claim every i, was in old @voices {
-    if was.is_calibrating() and not was.needs_tuning(@upkeep) {
-      @voices[i].activity is :silent and @voices[i].outcome is :interrupted
-    } else {
-      identical(@voices[i], was)
-    }
-  }
-
-  upkeep = Upkeep { ..@upkeep, step }
-  unneeded = @voices.find_where(voice => voice.is_calibrating() and not voice.needs_tuning(upkeep))
-  if unneeded is some(index) { @interrupt_calibration(index) }
-  @upkeep = upkeep
-}
-
-// Gives the counter, if it's free, to the waiting voice that has been silent longest. So a caller
-// who keeps asking for tuning can't starve the last voices.
-pub fn Board.start_calibration(edit self) {
-  claim keeps_playing(old @voices, @voices)
-
-  // Once the wait is over, the counter isn't left idle while a silent voice needs it.
-  claim if (old @voices).any(voice => voice.needs_tuning(@upkeep) and voice.activity is :silent) {
-    @uptime < @tuning_starts or @voices.any(voice => voice.is_calibrating())
-  }
-
-  if @wait_end() is not none { return }
-  if @voices.any(voice => voice.is_calibrating()) { return }
-  index = first_by_stamp(@voices, voice => voice.is_ready_to_tune(@upkeep)) else return
-  begin(edit @voices[index], :calibrating(Calibration(@upkeep.warmth)), edit @last_stamp)
-}
-
-// If the voice is being calibrated, it goes back to wait behind the others that need tuning.
-pub fn Board.interrupt_calibration(edit self, index: Size) {
-  require index < @voices.size
-  claim keeps_playing(old @voices, @voices)
-  claim not @voices[index].is_calibrating()
-
-  edit voice = @voices[index]
-  if not voice.is_calibrating() { return }
-  voice.outcome = :interrupted
-  begin(edit voice, :silent, edit @last_stamp)
-}
-
-// One reading that a calibration is waiting for.
-pub data Probe {
-  voice: Size,
-  stamp: Int,  // tells this calibration from the voice's earlier ones
-  note: Int,
-  control: Control,
-  attempt: Int,  // tells this reading from the note's earlier ones
-}
-
-// What the counter should be measuring now.
-pub fn Board.probe(self) -> Probe? {
-  claim (result is none) == not @voices.any(voice => voice.is_calibrating())
-  claim if result is some(probe) { @is_waiting_for(probe) }
-
-  for index, voice in @voices {
-    :calibrating(calibration) = voice.activity else continue
-    return Probe {
-      voice: index,
-      stamp: voice.stamp,
-      note: calibration.note(),
-      control: calibration.control,
-      attempt: calibration.readings,
-    }
-  }
-
-  none
-}
-
-// Takes the counter's reading of the voice that's being calibrated.
-pub fn Board.record_reading(edit self, index: Size, reading: PitchError?) {
-  require index < @voices.size and @voices[index].is_calibrating()
-  claim keeps_playing(old @voices, @voices)
-
-  // A finished calibration's table is installed whole. After any other reading, the old one stays.
-  claim if (old @voices)[index].activity is :calibrating(calibration) {
-    @voices[index].corrections == match calibration.after(reading) {
-      :finished(found) => found
-      :measuring(_) | :failed(_) => (old @voices)[index].corrections
-    }
-  }
-
-  // The tuned warmth changes along with the table, to the warmth at which its calibration began.
-  claim if (old @voices)[index].activity is :calibrating(calibration) {
-    if calibration.after(reading) is :finished(_) {
-      @voices[index].tuned_warmth == calibration.warmth
-    } else {
-      @voices[index].tuned_warmth == (old @voices)[index].tuned_warmth
-    }
-  }
-
-  // The reading joins that voice's calibration, and no table goes in unless it was read in tune.
-  claim every i, was in old @voices { i == index or identical(@voices[i], was) }
-  claim if (old @voices)[index].activity is :calibrating(calibration) {
-    if @voices[index].activity is :calibrating(next) {
-      next.history == calibration.history_after(reading) and next.warmth == calibration.warmth
-    } else {
-      @voices[index].outcome is :failed(_)
-        or was_read_in_tune(@voices[index].corrections, calibration.history_after(reading))
-    }
-  }
-
-  // A finished calibration settles its request, so only going stale can bring on another.
-  claim if (old @voices)[index].activity is :calibrating(calibration) {
-    if calibration.after(reading) is :finished(_) { not @voices[index].is_requested }
-  }
-
-  // Every success is counted, even one that finds the same table again.
-  claim if (old @voices)[index].activity is :calibrating(calibration) {
-    @successes == old @successes + if calibration.after(reading) is :finished(_) { 1 } else { 0 }
-  }
-
-  // Failures are counted since the last success, and only a calibration that fails adds one.
-  claim if (old @voices)[index].activity is :calibrating(calibration) {
-    @voices[index].failures == match calibration.after(reading) {
-      :measuring(_) => (old @voices)[index].failures
-      :finished(_) => 0
-      :failed(_) => (old @voices)[index].failures + 1
-    }
-  }
-
-  edit voice = @voices[index]
-  :calibrating(calibration) = voice.activity else panic("the voice is being calibrated")
-  match calibration.after(reading) {
-    :measuring(next) => voice.activity = :calibrating(next)
-    :finished(corrections) => {
-      voice.corrections = corrections
-      voice.tuned_warmth = calibration.warmth
-      voice.outcome = :tuned
-      voice.failures = 0
-      voice.is_requested = false
-      begin(edit voice, :silent, edit @last_stamp)
-      @successes += 1
-    }
-    :failed(reason) => {
-      voice.outcome = :failed(reason)
-      voice.failures += 1
-      is_hopeless = voice.failures >= failures_to_retire
-      if is_hopeless { voice.is_requested = false }
-      begin(edit voice, if is_hopeless { :retired } else { :silent }, edit @last_stamp)
-    }
-  }
 }
 
 // Starts an activity, and puts the voice last in the order of stamps.
