@@ -29,7 +29,7 @@ pub type Simulator {
     every voice in @board.voices { not voice.is_ready_to_tune(@board.upkeep) }
   }
 
-  // That would mean little if the wait could be any length.
+  // The wait is as long as README.md says, so that it can't excuse an idle counter for longer.
   claim @board.tuning_starts == if @warm_up >= 15s { 0s } else { min(10s, @warm_up * 10) }
 
   // The counter measures just what the firmware is waiting for, and is only idle if there's

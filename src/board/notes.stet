@@ -4,6 +4,7 @@ part of board
 // Where a note went, and the other note that it cut off there.
 pub data Assignment { voice: Size, stolen: Note? }
 
+// Holds the note on the voice that choice.stet picks. Returns none if every voice is retired.
 pub fn Board.press(edit self, note: Note, caller: Caller) -> Assignment? {
   claim (result is none) == (old @voices).all(voice => voice.is_retired())
   claim if result is none { self == old self }
@@ -57,8 +58,8 @@ pub fn Board.press(edit self, note: Note, caller: Caller) -> Assignment? {
       or every voice in old @voices { not is_silent_and_good(voice, @upkeep) }
   }
 
-  // That's the only reason for a sounding note to change voices, and it takes the good one that has
-  // been silent longest.
+  // A sounding note only changes voices if upkeep is on and it's fading on one that needs tuning.
+  // It then takes the good voice that has been silent longest.
   claim every i, was in old @voices {
     if was.note() == note and result is some(given) and given.voice != i {
       @upkeep.step > 0
@@ -79,7 +80,8 @@ pub fn Board.press(edit self, note: Note, caller: Caller) -> Assignment? {
       or every voice in old @voices { not is_silent_and_good(voice, @upkeep) }
   }
 
-  // Nor does it interrupt a calibration while a voice is fading, or is silent with no failures.
+  // With upkeep on, no calibration is interrupted while a voice is fading, or is silent with no
+  // failures.
   claim if @upkeep.step > 0
       and result is some(given)
       and (old @voices)[given.voice].is_calibrating() {
@@ -88,7 +90,8 @@ pub fn Board.press(edit self, note: Note, caller: Caller) -> Assignment? {
     }
   }
 
-  // Nor, while there's another fading note, does it cut off the one that's next to be tuned.
+  // With upkeep on, the fading note whose voice is next to be tuned isn't cut off while another
+  // note is fading.
   claim if @upkeep.step > 0 and result is some(given) and given.stolen is not none {
     if is_next_to_tune(old @voices, given.voice, @upkeep) {
       every i, was in old @voices { i == given.voice or not was.is_fading() }
@@ -129,7 +132,8 @@ pub fn Board.audition(edit self, note: Note, index: Size, caller: Caller) -> Ass
   hold(edit @voices, index, note, caller, edit @last_stamp)
 }
 
-// A note never plays on two voices, so any other that had it falls silent.
+// Holds the note on the voice at `index`. A note never plays on two voices, so any other that had
+// it falls silent.
 fn hold(
   edit voices: [Voice],
   index: Size,

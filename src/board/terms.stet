@@ -38,6 +38,7 @@ pub spec fn is_busy(voices: [Voice], note: Note, index: Int) -> Bool {
   }
 }
 
+// A good voice has no failures, and doesn't need tuning.
 spec fn is_silent_and_good(voice: Voice, upkeep: Upkeep) -> Bool {
   voice.activity is :silent and voice.failures == 0 and not voice.needs_tuning(upkeep)
 }
@@ -103,6 +104,7 @@ spec fn is_as_new(voice: Voice) -> Bool {
     and voice.corrections == CorrectionTable.untuned()
 }
 
+// The probe is of the reading that the voice's present calibration needs next.
 pub spec fn Board.is_waiting_for(self, probe: Probe) -> Bool {
   probe.voice < @voices.size
     and @voices[probe.voice].stamp == probe.stamp

@@ -14,7 +14,7 @@ pub fn Board.request_tuning(edit self, index: Size) {
 pub fn Board.set_step(edit self, step: Percent) {
   claim @upkeep.step == step and keeps_playing(old @voices, @voices)
 
-  // All that it does to the voices is to interrupt a calibration that's no longer needed.
+  // A new step does nothing to the voices but interrupt a calibration that's no longer needed.
   claim every i, was in old @voices {
     if was.is_calibrating() and not was.needs_tuning(@upkeep) {
       @voices[i].activity is :silent and @voices[i].outcome is :interrupted
@@ -42,8 +42,8 @@ pub fn Board.wait_end(self) -> Duration? {
   if @uptime < @tuning_starts { @tuning_starts } else { none }
 }
 
-// Gives the counter, if it's free, to the waiting voice that has been silent longest. So a caller
-// who keeps asking for tuning can't starve the last voices.
+// Gives the counter, if it's free, to the waiting voice that has been silent longest, so that a
+// caller who keeps asking for tuning can't starve the last voices.
 pub fn Board.start_calibration(edit self) {
   claim keeps_playing(old @voices, @voices)
 
