@@ -1,8 +1,8 @@
 // The board's firmware, which decides what each voice does.
 //
-// The claims below Board are the rules that all of its methods keep. They're grouped by subject,
-// and each heading names the part that has those methods, with the claims about just one of them.
-// board/terms.stet defines the terms that the claims use, and choice.stet picks a note's voice.
+// The claims below Board are the rules that all of its methods keep. Each heading among them names
+// the part that has the code for those rules, and the claims about single methods. board/terms.stet
+// defines the terms that the claims use, and choice.stet picks a note's voice.
 part board/notes, board/pedal, board/tuning, board/readings, board/terms
 
 import ./calibration { Calibration, was_read_in_tune }

@@ -49,12 +49,13 @@ pub fn Board.press(edit self, note: Note, caller: Caller) -> Assignment? {
     }
   }
 
-  // With upkeep on, no note is played on a voice that needs tuning while a good one is silent,
-  // unless a key or the pedal was keeping it there.
+  // With upkeep on, a note takes a good silent voice if there is one. It only stays on its own
+  // instead if a key or the pedal is keeping it there, or that voice doesn't need tuning.
   claim if @upkeep.step > 0 and result is some(given) {
     taken = (old @voices)[given.voice]
-    not taken.needs_tuning(@upkeep)
-      or (taken.note() == note and taken.activity is :held(_, _) | :sustained(_))
+    is_silent_and_good(taken, @upkeep)
+      or (taken.note() == note
+        and (taken.activity is :held(_, _) | :sustained(_) or not taken.needs_tuning(@upkeep)))
       or every voice in old @voices { not is_silent_and_good(voice, @upkeep) }
   }
 
@@ -70,14 +71,6 @@ pub fn Board.press(edit self, note: Note, caller: Caller) -> Assignment? {
           if is_silent_and_good(voice, @upkeep) { (old @voices)[given.voice].stamp <= voice.stamp }
         }
     }
-  }
-
-  // With upkeep on, a new note takes a good silent voice if there is one.
-  claim if @upkeep.step > 0 and result is some(given) {
-    taken = (old @voices)[given.voice]
-    taken.note() == note
-      or is_silent_and_good(taken, @upkeep)
-      or every voice in old @voices { not is_silent_and_good(voice, @upkeep) }
   }
 
   // With upkeep on, no calibration is interrupted while a voice is fading, or is silent with no
@@ -105,6 +98,8 @@ pub fn Board.press(edit self, note: Note, caller: Caller) -> Assignment? {
 // Presses the note on a voice of the caller's choice.
 pub fn Board.audition(edit self, note: Note, index: Size, caller: Caller) -> Assignment? {
   require index < @voices.size and not @voices[index].is_retired()
+
+  // An audition is refused just when it would cut off or move a held or sustained note.
   claim (result is none) == is_busy(old @voices, note, index)
   claim if result is none { identical(self, old self) }
 
@@ -118,11 +113,6 @@ pub fn Board.audition(edit self, note: Note, index: Size, caller: Caller) -> Ass
   }
 
   claim leaves_others_alone(old @voices, @voices, note, index)
-
-  // No held or sustained note is ever cut off, or moved.
-  claim every i, was in old @voices {
-    if was.activity is :held(_, _) | :sustained(_) { @voices[i].note() == was.note() }
-  }
 
   if @voices[index].note() != note {
     if @voices[index].is_held_or_sustained() { return none }

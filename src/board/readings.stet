@@ -35,51 +35,37 @@ pub fn Board.probe(self) -> Probe? {
 pub fn Board.record_reading(edit self, index: Size, reading: PitchError?) {
   require index < @voices.size and @voices[index].is_calibrating()
   claim keeps_playing(old @voices, @voices)
-
-  // A finished calibration's table is installed whole. After any other reading, the old one stays.
-  claim if (old @voices)[index].activity is :calibrating(calibration) {
-    @voices[index].corrections == match calibration.after(reading) {
-      :finished(found) => found
-      :measuring(_) | :failed(_) => (old @voices)[index].corrections
-    }
-  }
-
-  // The tuned warmth changes along with the table, to the warmth at which its calibration began.
-  claim if (old @voices)[index].activity is :calibrating(calibration) {
-    if calibration.after(reading) is :finished(_) {
-      @voices[index].tuned_warmth == calibration.warmth
-    } else {
-      @voices[index].tuned_warmth == (old @voices)[index].tuned_warmth
-    }
-  }
+  claim every i, was in old @voices { i == index or identical(@voices[i], was) }
 
   // The reading joins that voice's calibration, and no table goes in unless it was read in tune.
-  claim every i, was in old @voices { i == index or identical(@voices[i], was) }
   claim if (old @voices)[index].activity is :calibrating(calibration) {
-    if @voices[index].activity is :calibrating(next) {
+    now = @voices[index]
+    if now.activity is :calibrating(next) {
       next.history == calibration.history_after(reading) and next.warmth == calibration.warmth
     } else {
-      @voices[index].outcome is :failed(_)
-        or was_read_in_tune(@voices[index].corrections, calibration.history_after(reading))
+      now.outcome is :failed(_)
+        or was_read_in_tune(now.corrections, calibration.history_after(reading))
     }
   }
 
-  // A finished calibration settles its request, so only going stale can bring on another.
+  // A success installs its whole table, with the warmth at which it began. It clears the failures,
+  // settles any request, and is counted even if it found the same table again. Any other reading
+  // leaves the old table, and only counts against the voice if the calibration fails.
   claim if (old @voices)[index].activity is :calibrating(calibration) {
-    if calibration.after(reading) is :finished(_) { not @voices[index].is_requested }
-  }
-
-  // Every success is counted, even one that finds the same table again.
-  claim if (old @voices)[index].activity is :calibrating(calibration) {
-    @successes == old @successes + if calibration.after(reading) is :finished(_) { 1 } else { 0 }
-  }
-
-  // Failures are counted since the last success, and only a calibration that fails adds one.
-  claim if (old @voices)[index].activity is :calibrating(calibration) {
-    @voices[index].failures == match calibration.after(reading) {
-      :measuring(_) => (old @voices)[index].failures
-      :finished(_) => 0
-      :failed(_) => (old @voices)[index].failures + 1
+    was = (old @voices)[index]
+    now = @voices[index]
+    progress = calibration.after(reading)
+    if progress is :finished(found) {
+      now.corrections == found
+        and now.tuned_warmth == calibration.warmth
+        and now.failures == 0
+        and not now.is_requested
+        and @successes == old @successes + 1
+    } else {
+      now.corrections == was.corrections
+        and now.tuned_warmth == was.tuned_warmth
+        and now.failures == was.failures + (if progress is :failed(_) { 1 } else { 0 })
+        and @successes == old @successes
     }
   }
 
