@@ -18,9 +18,9 @@ None.
    128 notes within three cents when it finishes. So a healthy voice is never retired.
 8. Once its caller has received TUNING, a request for tuning is never lost, even if it's made during
    a fast warm-up's wait, or upkeep's step changes.
-9. A stale voice always shows that it needs tuning. So with upkeep on, a voice that isn't retired and
-   doesn't show it has no failures. If it's healthy, it plays every note within three cents, plus
-   0.4 of a cent times the step.
+9. A stale voice always shows that it needs tuning. So with upkeep on, a voice that isn't retired
+   and doesn't show it has no failures. If it's healthy, it plays every note within three cents,
+   plus 0.4 of a cent times the step.
 10. No voice is calibrated unless it's stale or a caller asked.
 11. An audition either holds its note just as a press does, or is refused and changes nothing.
 

@@ -71,8 +71,9 @@ A note's control number is interpolated from its voice's table. A perfect oscill
 
 TUNING comes at once. The voices are then calibrated one at a time, and a sounding voice waits until
 it's silent. A calibration that fails or is interrupted is tried again, and a third failure retires
-the voice. A healthy voice takes under two seconds, but an unstable one can take three for each try.
-Tuning is over when no voice record says that it's needed.
+the voice. A healthy voice takes under two seconds, but an unstable one can take a little over three
+for each try. Tuning is over when no voice record says that it's needed, which can take minutes with
+upkeep on, since voices can go stale faster than they're tuned.
 
 A request for tuning is sure to stand once you've received its TUNING. If you close the connection
 sooner, you may lose it.
@@ -86,8 +87,11 @@ starts by itself, in the usual order, and watchers are sent CHANGED.
 After WATCHING, the server sends CHANGED at once, and again whenever anything but warmth or a pitch
 error changes. It's also sent whenever a calibration succeeds, even if every voice record is as it
 was, so fetching tables at each CHANGED keeps them up to date. It isn't a reply, and may come
-between any two frames. Changes that come faster than they can be sent are merged, so you may miss a
-brief state but you always get the latest. To follow drift, poll with GET_STATUS.
+between any two frames. To follow drift, poll with GET_STATUS.
+
+A watcher has to keep reading. Changes are only merged once its connection is full, and it may then
+miss a brief state, but always gets the latest. So one that reads slowly falls far behind, and one
+that reads very slowly is dropped. [README.md](README.md#limits) has examples.
 
 The server closes the connection after GOODBYE. A request is malformed if its kind is unknown, its
 size is wrong, or a field is outside the range given here. A caller may stay silent between frames
