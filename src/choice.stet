@@ -1,4 +1,5 @@
-// Which voice a PRESS takes, in the order that PROTOCOL.md gives.
+// Which voice a PRESS takes, in the order that PROTOCOL.md gives for upkeep on, and README.md for
+// upkeep off. The claims on Board.press check it.
 import ./pitch { Note }
 import ./upkeep { Upkeep }
 import ./voice { Voice, first_by_stamp }
@@ -41,6 +42,7 @@ pub fn voice_for(note: Note, voices: [Voice], upkeep: Upkeep) -> Int? {
   spared = spared_voice(voices, upkeep)
   var best: Candidate? = none
   for index, voice in voices {
+    // No earlier voice has the note, and `best` has the first rank among them.
     invariant every i in 0..index { voices[i].note() != note }
     invariant if best is some(chosen) {
       chosen.index < index
